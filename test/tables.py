@@ -1,0 +1,35 @@
+"""Packs tables for the tests. Run it by itself to rewrite those in testdata/tables."""
+
+import struct
+from collections import namedtuple
+from pathlib import Path
+
+Record = namedtuple("Record", "path version owner mask")
+
+NET_BIND_SERVICE, NET_ADMIN, NET_RAW, SYS_ADMIN = 1 << 10, 1 << 12, 1 << 13, 1 << 21
+
+SAMPLE = [
+    Record(b"/usr/bin/ping", 1, None, NET_RAW),
+    Record(b"/usr/bin/dumpcap", 2, 0, NET_ADMIN | NET_RAW),
+    Record(b"/opt/backup", 1, 1000, SYS_ADMIN | NET_RAW),
+    Record(b"/opt/relay", 2, None, SYS_ADMIN),
+    Record(b"/opt/relay", 2, 100000, NET_BIND_SERVICE | 1 << 47),
+    Record(b"/opt/next", 3, 0, NET_RAW),
+]
+
+
+def pack_record(record):
+    has_owner = record.owner is not None
+    fields = struct.pack("<BBHQ", record.version, has_owner, len(record.path), record.mask)
+    return fields + (struct.pack("<I", record.owner) if has_owner else b"") + record.path
+
+
+def pack(records):
+    return b"FCAP" + struct.pack("<I", len(records)) + b"".join(map(pack_record, records))
+
+
+if __name__ == "__main__":
+    folder = Path(__file__).parent.parent / "testdata" / "tables"
+    (folder / "capabilities.fcap").write_bytes(pack(SAMPLE))
+    (folder / "cut_short.fcap").write_bytes(pack(SAMPLE)[:-1])
+    (folder / "empty.fcap").write_bytes(pack([]))
