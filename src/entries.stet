@@ -1,0 +1,65 @@
+// Decides which records are accepted. Only this module can make an Entry, and answers are made only
+// from those.
+
+import ./loader { Record, Table, is_known_version }
+
+// A record that was accepted.
+pub type Entry { pub readonly record: Record }
+  claim fields_agree(@record)
+
+// A record that wasn't accepted. It has no mask, so nothing can report what it would have granted.
+pub data Rejection { number: u32, path: List<u8>, reason: Reason }
+
+pub type Reason = unexpected_owner(u32) | missing_owner | unknown_version(u8)
+pub type Verdict = accepted(Entry) | rejected(Rejection)
+
+// Version-one entries must carry no owner, and version-two entries must carry one.
+pub spec fn fields_agree(record: Record) -> Bool {
+  (record.version == 1 and record.root_owner is none)
+    or (record.version == 2 and record.root_owner is not none)
+}
+
+pub fn judge(take record: Record) -> Verdict {
+  proved require is_known_version(record.version)
+  claim (result is :accepted(_)) == fields_agree(old record)
+  claim match result {
+    :accepted(entry) => entry.record == old record
+    :rejected(rejection) =>
+      rejection.number == old record.number and rejection.path == old record.path
+  }
+
+  reason: Reason = match record.root_owner {
+    some(owner) if record.version == 1 => :unexpected_owner(owner)
+    none if record.version == 2 => :missing_owner
+    else => return :accepted(Entry { record })
+  }
+
+  :rejected(Rejection { number: record.number, path: record.path, reason })
+}
+
+fn read_one(table: Table, number: u32) -> Verdict {
+  record = table.record(number) catch unknown {
+    return :rejected(Rejection {
+      number,
+      path: unknown.path,
+      reason: :unknown_version(unknown.version),
+    })
+  }
+
+  judge(record)
+}
+
+// Returns a verdict on each of the table's records, in order.
+pub fn read_all(table: Table) -> List<Verdict> {
+  var verdicts = List<Verdict>()
+  for number in 1..=table.count() { verdicts.push(read_one(table, number)) }
+  verdicts
+}
+
+pub fn Verdict.entry(self) -> read Entry? {
+  if self is :accepted(entry) { entry } else { none }
+}
+
+pub fn Verdict.rejection(self) -> read Rejection? {
+  if self is :rejected(rejection) { rejection } else { none }
+}
