@@ -111,6 +111,16 @@ pub fn encode(capabilities: [Capability]) -> u64 {
   mask
 }
 
+// Returns the part of `mask` that's beyond the known set.
+pub fn unknown_bits(mask: u64) -> u64 {
+  claim every capability: Capability {
+    has_bit(result, capability.bit())
+      == (capability is :unknown(_) and has_bit(mask, capability.bit()))
+  }
+
+  (mask >> known_count) << known_count
+}
+
 pub proof fn encoding_undoes_decoding(mask: u64) {
   claim encode(decode(mask)) == mask
 

@@ -1,14 +1,16 @@
 // Decides which records are accepted. Only this module can make an Entry, and answers are made only
 // from those.
 
+import ./capabilities
 import ./loader { Record, Table, is_known_version }
 
 // A record that was accepted.
 pub type Entry { pub readonly record: Record }
   claim fields_agree(@record)
 
-// A record that wasn't accepted. It has no mask, so nothing can report what it would have granted.
-pub data Rejection { number: u32, path: List<u8>, reason: Reason }
+// A record that wasn't accepted. Of its mask it keeps only the unknown bits, which the audit
+// reports.
+pub data Rejection { number: u32, path: List<u8>, reason: Reason, unknown_bits: u64 = 0 }
 
 pub type Reason = unexpected_owner(u32) | missing_owner | unknown_version(u8)
 pub type Verdict = accepted(Entry) | rejected(Rejection)
@@ -22,6 +24,7 @@ pub spec fn fields_agree(record: Record) -> Bool {
 pub fn judge(take record: Record) -> Verdict {
   proved require is_known_version(record.version)
   claim (result is :accepted(_)) == fields_agree(old record)
+  claim result.unknown_bits() == capabilities.unknown_bits(old record.mask)
   claim match result {
     :accepted(entry) => entry.record == old record
     :rejected(rejection) =>
@@ -34,7 +37,8 @@ pub fn judge(take record: Record) -> Verdict {
     else => return :accepted(Entry { record })
   }
 
-  :rejected(Rejection { number: record.number, path: record.path, reason })
+  unknown_bits = capabilities.unknown_bits(record.mask)
+  :rejected(Rejection { number: record.number, path: record.path, reason, unknown_bits })
 }
 
 fn read_one(table: Table, number: u32) -> Verdict {
@@ -62,4 +66,25 @@ pub fn Verdict.entry(self) -> read Entry? {
 
 pub fn Verdict.rejection(self) -> read Rejection? {
   if self is :rejected(rejection) { rejection } else { none }
+}
+
+pub fn Verdict.unknown_bits(self) -> u64 {
+  match self {
+    :accepted(entry) => capabilities.unknown_bits(entry.record.mask)
+    :rejected(rejection) => rejection.unknown_bits
+  }
+}
+
+pub fn Verdict.number(self) -> u32 {
+  match self {
+    :accepted(entry) => entry.record.number
+    :rejected(rejection) => rejection.number
+  }
+}
+
+pub fn Verdict.path(self) -> [u8] {
+  match self {
+    :accepted(entry) => entry.record.path
+    :rejected(rejection) => rejection.path
+  }
 }

@@ -1,0 +1,40 @@
+import ./loader { Record }
+
+fn verdict(number: u32, version: u8, root_owner: u32?, mask: u64) -> Verdict {
+  require loader.is_known_version(version)
+
+  entries.judge(Record { number, path: "/a".bytes, version, root_owner, mask })
+}
+
+test "the audit reports the unknown bits of a rejected entry too" {
+  expect audit_table([verdict(1, 2, none, 0x8000_0000_0000_0001)]).answer == """
+    /a\tentry 1\trejected: version 2 must carry a root owner, but it has none
+    /a\tentry 1\thas unknown bits: unknown_bit_63
+    1 entry: 0 accepted, 1 rejected
+
+    """
+}
+
+test "an unknown bit fails the audit, though its entry is accepted" {
+  expect audit_table([verdict(1, 1, none, 1 << 40)]).is_success
+  expect not audit_table([verdict(1, 1, none, 1 << 41)]).is_success
+}
+
+expect printable("/opt/café bar") == "/opt/café bar"
+expect printable("a\tb\nc\\d") == `a\x09b\x0ac\x5cd`
+expect printable([0xff, 0x1b, 0, 0x7f]) == `\xff\x1b\x00\x7f`
+expect printable("\u{202e}") == `\xe2\x80\xae`
+
+test "a printed path can be read back" (path: List<u8>) {
+  var bytes = List<u8>()
+  for index, piece in printable(path).bytes.split('\\').list() {
+    if index == 0 {
+      bytes.extend(piece)
+    } else {
+      bytes.push(u8(piece[1..3].parse_digits(16) else panic("an escape has two hex digits")))
+      bytes.extend(piece[3..])
+    }
+  }
+
+  expect bytes == path
+}
