@@ -5,17 +5,27 @@
 #include "fcap.h"
 #include "stet.h"
 
-static StetOutcome loader_Table_open(Text folder, Bytes name, StetOutcome ok(Table *result)) {
-  if (strlen(folder.data) != folder.size) return stet_fail("a folder's name can't have a zero byte");
+// Returns the bytes that the file system knows a name by. In Stet's text, a byte b that isn't part
+// of a valid character is the code point U+10FE00 + b, and a granted folder arrives that way too.
+static char *raw_name(Text name) {
+  char *raw = stet_allocate(name.size + 1), *end = raw;
+  for (const uint8_t *next = (const uint8_t *)name.data; *next;) {
+    bool is_escape = next[0] == 0xf4 && next[1] == 0x8f && (next[2] == 0xba || next[2] == 0xbb);
+    *end++ = (char)(is_escape ? (next[2] & 0x03) << 6 | (next[3] & 0x3f) : next[0]);
+    next += is_escape ? 4 : 1;
+  }
 
-  char *file_name = stet_allocate(name.size + 1);
-  if (name.size > 0) memcpy(file_name, name.data, name.size);
-  if (strlen(file_name) != name.size || strchr(file_name, '/')) {
+  return raw;
+}
+
+static StetOutcome loader_Table_open(Text folder, Text name, StetOutcome ok(Table *result)) {
+  if (strlen(folder.data) != folder.size) return stet_fail("a folder's name can't have a zero byte");
+  if (strlen(name.data) != name.size || strchr(name.data, '/')) {
     return stet_fail("a table's name can't have a slash or a zero byte");
   }
 
   fcap_error error;
-  fcap_table *table = fcap_open(folder.data, file_name, &error);
+  fcap_table *table = fcap_open(raw_name(folder), raw_name(name), &error);
   return table ? ok((Table *)table) : stet_fail("%s", error.message);
 }
 

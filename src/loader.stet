@@ -17,7 +17,7 @@ pub data UnknownVersion { number: u32, path: List<u8>, version: u8 }
 pub fn is_known_version(version: u8) -> Bool { version is 1 | 2 }
 
 pub port Loader {
-  Table.open(folder: grants.Readable, name: [u8]) -> Table fails glue.LibraryError
+  Table.open(folder: grants.Readable, name: Str) -> Table fails glue.LibraryError
   Table.count(self) readonly -> u32
 
   // The glue fails with UnknownVersion so that the other records can still be read. If it ever let

@@ -39,7 +39,7 @@ fn warn(message: Str) { Log.line("capbridge: {system.unquoted_line(message)}") }
 fn main() -> u8 {
   options = cli.read<Options>("capbridge") catch e { return cli.report(e) }
   folder = grants.readable(options.folder.path())
-  table = Table.open(folder, system.raw_name_bytes(options.table)) catch e {
+  table = Table.open(folder, options.table) catch e {
     warn("can't load {options.folder.text()}/{options.table}: {e.message}")
     return exit_trouble
   }

@@ -32,8 +32,9 @@ ln -s capabilities.fcap tables/inside
 expect_sample --folder tables --table inside
 
 not_utf8=$(printf 'caf\351')
-cp "$sample" "tables/$not_utf8"
-expect_sample --folder tables --table "$not_utf8"
+mkdir "$not_utf8"
+cp "$sample" "$not_utf8/$not_utf8"
+expect_sample --folder "$not_utf8" --table "$not_utf8"
 
 # The C module follows links, so only its sandbox keeps it from reading this one.
 ln -s ../elsewhere/capabilities.fcap tables/outside
