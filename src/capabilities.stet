@@ -81,6 +81,15 @@ pub fn Capability.from_name(name: Str) -> Capability? {
   :unknown(try UnknownBit.of(try digits.to_int()))
 }
 
+pub Capability is Shown {
+  fn text(self) -> Text { @name() }
+}
+
+pub Capability is FromText {
+  misfit = "must be a name such as cap_net_raw, or unknown_bit_41 to unknown_bit_63"
+  fn read(text: Str) -> Capability? { Capability.from_name(text) }
+}
+
 // Returns what each set bit stands for, lowest bit first.
 pub fn decode(mask: u64) -> List<Capability> {
   // Each set bit, known or not, appears exactly once, and no other bit does.

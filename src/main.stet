@@ -5,6 +5,7 @@ import cli
 import grants
 import io
 import system
+import ./capabilities { Capability }
 import ./entries
 import ./loader { Table }
 import ./reports { Report }
@@ -17,7 +18,10 @@ data Options {
 }
 
 type Command =
-  | audit  // list the entries that are rejected or have unknown bits
+  | granting(capabilities: Capabilities)  // list the entries that grant all of these
+  | audit                                 // list the entries that are rejected or have unknown bits
+
+type Capabilities = List<Capability> where it.size > 0
 
 // The folder has to stay an option. If it were an operand, the sandbox would let the C module read
 // every path on the command line.
@@ -30,6 +34,7 @@ const exit_trouble: u8 = 2
 
 fn run(table: Table, command: Command) -> Report {
   match command {
+    :granting(wanted) => reports.granting(entries.read_all(table), wanted)
     :audit => reports.audit_table(entries.read_all(table))
   }
 }

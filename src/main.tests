@@ -29,3 +29,30 @@ test "a damaged table gets no answer" with scenarios {
   stderr = "capbridge: can't load testdata/tables/cut_short.fcap: entry 6 is cut short\n"
   expect_run("--table cut_short.fcap audit", CommandResult { exit_code: 2, stderr })
 }
+
+const skipped = "capbridge: skipped 3 rejected entries, which the audit lists\n"
+const ping = "/usr/bin/ping\tentry 1\tversion 1\tcap_net_raw\n"
+const dumpcap = "/usr/bin/dumpcap\tentry 2\tversion 2, root owner 0\tcap_net_admin,cap_net_raw\n"
+
+const relay =
+  "/opt/relay\tentry 5\tversion 2, root owner 100000\tcap_net_bind_service,unknown_bit_47\n"
+
+test "granting lists the accepted entries that have every capability" with scenarios {
+  expect_run("granting cap_net_raw", CommandResult { stdout: ping + dumpcap, stderr: skipped })
+  expect_run("granting cap_net_raw cap_net_admin", CommandResult {
+    stdout: dumpcap,
+    stderr: skipped,
+  })
+
+  expect_run("granting unknown_bit_47", CommandResult { stdout: relay, stderr: skipped })
+}
+
+test "a capability that only rejected entries have is granted by none" with scenarios {
+  expect_run("granting cap_sys_admin", CommandResult { exit_code: 1, stderr: skipped })
+}
+
+test "a misspelled capability is an error, and not an empty answer" with scenarios {
+  stderr = "capbridge: CAPABILITIES must be a name such as cap_net_raw, "
+    + "or unknown_bit_41 to unknown_bit_63 (see --help)\n"
+  expect_run("granting cap_net_row", CommandResult { exit_code: 2, stderr })
+}

@@ -1,11 +1,27 @@
 // Words what each command prints. Columns are separated by tabs.
 
 import ./audit { Finding }
-import ./capabilities
-import ./entries { Reason, Verdict }
+import ./capabilities { Capability }
+import ./entries { Entry, Reason, Verdict }
+import ./queries
 
 // `answer` is for standard output, and `warnings` are for standard error.
 pub data Report { answer: Text = "", warnings: List<Text> = [], is_success: Bool = true }
+
+pub fn granting(verdicts: [Verdict], wanted: [Capability]) -> Report {
+  found = queries.granting(verdicts, wanted)
+  var report = Report { is_success: not found.is_empty() }
+  for entry in found { report.answer.add(entry_line(entry)) }
+
+  // This counts every rejected entry, since saying which of them match would draw on their masks.
+  rejected = verdicts.count(verdict => verdict is :rejected(_))
+  if rejected > 0 {
+    count = rejected.with_noun("rejected entry", "rejected entries")
+    report.warnings.push("skipped {count}, which the audit lists")
+  }
+
+  report
+}
 
 pub fn audit_table(verdicts: [Verdict]) -> Report {
   findings = audit.findings(verdicts)
@@ -16,6 +32,12 @@ pub fn audit_table(verdicts: [Verdict]) -> Report {
   total = verdicts.size.with_noun("entry", "entries")
   answer.add("{total}: {verdicts.size - rejected} accepted, {rejected} rejected\n")
   Report { answer, is_success: findings.is_empty() }
+}
+
+fn entry_line(entry: Entry) -> Text {
+  record = entry.record
+  owner = if record.root_owner is some(id) { ", root owner {id}" } else { "" }
+  "{printable(record.path)}\tentry {record.number}\tversion {record.version}{owner}\t{names(record.mask)}\n"
 }
 
 fn finding_line(finding: Finding) -> Text {
