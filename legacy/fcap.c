@@ -18,6 +18,7 @@ struct fcap_table {
   uint8_t *bytes; /* The whole file, which the records' paths point into. */
   size_t size;
   fcap_record *records;
+  const fcap_record **by_path; /* The same records, sorted by path and then by number. */
   uint32_t count;
 };
 
@@ -105,6 +106,31 @@ static bool parse_table(fcap_table *table, fcap_error *error) {
   return true;
 }
 
+/* Any fixed order suits the index, so shorter paths come first. */
+static int compare_paths(const fcap_record *a, const fcap_record *b) {
+  if (a->path_size != b->path_size) return a->path_size < b->path_size ? -1 : 1;
+  return a->path_size == 0 ? 0 : memcmp(a->path, b->path, a->path_size);
+}
+
+static int compare_records(const fcap_record *a, const fcap_record *b) {
+  int order = compare_paths(a, b);
+  return order != 0 ? order : (a->number > b->number) - (a->number < b->number);
+}
+
+static int compare_index_items(const void *a, const void *b) {
+  return compare_records(*(const fcap_record *const *)a, *(const fcap_record *const *)b);
+}
+
+static bool build_index(fcap_table *table, fcap_error *error) {
+  if (table->count == 0) return true;
+
+  table->by_path = calloc(table->count, sizeof *table->by_path);
+  if (!table->by_path) return fail_with_errno(error);
+  for (uint32_t i = 0; i < table->count; i++) table->by_path[i] = &table->records[i];
+  qsort(table->by_path, table->count, sizeof *table->by_path, compare_index_items);
+  return true;
+}
+
 /* The file is copied and not mapped, so a later change to it can't undo the checks. */
 static bool read_whole(int file, fcap_table *table, fcap_error *error) {
   struct stat status;
@@ -146,12 +172,17 @@ fcap_table *fcap_open(const char *folder, const char *name, fcap_error *error) {
     return NULL;
   }
 
-  if (read_file(folder, name, table, error) && parse_table(table, error)) return table;
+  if (read_file(folder, name, table, error) && parse_table(table, error) &&
+      build_index(table, error)) {
+    return table;
+  }
+
   fcap_close(table);
   return NULL;
 }
 
 void fcap_close(fcap_table *table) {
+  free(table->by_path);
   free(table->records);
   free(table->bytes);
   free(table);
@@ -161,4 +192,18 @@ uint32_t fcap_count(const fcap_table *table) { return table->count; }
 
 const fcap_record *fcap_get(const fcap_table *table, uint32_t number) {
   return number >= 1 && number <= table->count ? &table->records[number - 1] : NULL;
+}
+
+const fcap_record *fcap_find(const fcap_table *table, const uint8_t *path, size_t path_size,
+                             uint32_t after) {
+  fcap_record key = {.number = after, .path = path, .path_size = path_size};
+  uint32_t low = 0, high = table->count;
+  while (low < high) {
+    uint32_t middle = low + (high - low) / 2;
+    if (compare_records(table->by_path[middle], &key) <= 0) low = middle + 1;
+    else high = middle;
+  }
+
+  bool is_found = low < table->count && compare_paths(table->by_path[low], &key) == 0;
+  return is_found ? table->by_path[low] : NULL;
 }

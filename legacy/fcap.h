@@ -52,4 +52,9 @@ uint32_t fcap_count(const fcap_table *table);
 /* Returns NULL unless `number` is from 1 to the count. */
 const fcap_record *fcap_get(const fcap_table *table, uint32_t number);
 
+/* Returns the record with exactly this path that comes next after the number `after`, or NULL if
+ * there are no more. Pass 0 to find the first. */
+const fcap_record *fcap_find(const fcap_table *table, const uint8_t *path, size_t path_size,
+                             uint32_t after);
+
 #endif

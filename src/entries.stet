@@ -60,6 +60,20 @@ pub fn read_all(table: Table) -> List<Verdict> {
   verdicts
 }
 
+// Returns a verdict on each record that has exactly this path, in order.
+pub fn read_path(table: Table, path: [u8]) -> List<Verdict> {
+  claim every verdict in result { verdict.path() == path }
+
+  var verdicts = List<Verdict>()
+  for number in table.find(path) {
+    verdict = read_one(table, number)
+    if verdict.path() != path { panic("the C module found an entry for another path") }
+    verdicts.push(verdict)
+  }
+
+  verdicts
+}
+
 pub fn Verdict.entry(self) -> read Entry? {
   if self is :accepted(entry) { entry } else { none }
 }

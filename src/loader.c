@@ -33,6 +33,17 @@ static void loader_free_Table(Table *self) { fcap_close((fcap_table *)self); }
 
 static uint32_t loader_Table_count(Table *self) { return fcap_count((fcap_table *)self); }
 
+static U32List loader_Table_find(Table *self, Bytes path) {
+  U32List numbers = {0};
+  const fcap_record *record = fcap_find((fcap_table *)self, path.data, path.size, 0);
+  while (record) {
+    stet_push(&numbers, record->number);
+    record = fcap_find((fcap_table *)self, path.data, path.size, record->number);
+  }
+
+  return numbers;
+}
+
 static StetOutcome loader_Table_record(Table *self, uint32_t number, StetOutcome ok(Record result)) {
   const fcap_record *record = fcap_get((fcap_table *)self, number);
   if (!record) return stet_fail("the table has no entry %u", (unsigned)number);

@@ -20,6 +20,9 @@ pub port Loader {
   Table.open(folder: grants.Readable, name: Str) -> Table fails glue.LibraryError
   Table.count(self) readonly -> u32
 
+  // Returns the numbers of the records that have exactly this path, in order.
+  Table.find(self, path: [u8]) readonly -> List<u32>
+
   // The glue fails with UnknownVersion so that the other records can still be read. If it ever let
   // one through, the guard would stop the program before any code saw the record.
   Table.record(self, number: u32) readonly -> Record fails UnknownVersion

@@ -30,7 +30,17 @@ test "a record with an unknown version is refused, and the table stays usable" {
   expect table.record(1).version == 1
 }
 
-test "a table may be empty" { expect open("empty.fcap").count() == 0 }
+test "a path finds each of its records, and only an exact path does" {
+  table = open("capabilities.fcap")
+  expect table.find("/opt/relay") == [4, 5]
+  expect table.find("/opt/next") == [6]
+  expect table.find(each("", "/opt", "/opt/relay/", "/opt/relaz", "/opt/relay\0")) == []
+}
+
+test "a table may be empty" {
+  table = open("empty.fcap")
+  expect table.count() == 0 and table.find("/opt/relay") == []
+}
 
 test "a table that can't be loaded is refused" {
   name = each("missing", "cut_short.fcap", "", "..", "../tables/empty.fcap", "empty.fcap\0x")

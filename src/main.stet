@@ -18,9 +18,11 @@ data Options {
 }
 
 type Command =
+  | show(paths: Paths)                    // print the capabilities of each path
   | granting(capabilities: Capabilities)  // list the entries that grant all of these
   | audit                                 // list the entries that are rejected or have unknown bits
 
+type Paths = List<Text> where it.size > 0
 type Capabilities = List<Capability> where it.size > 0
 
 // The folder has to stay an option. If it were an operand, the sandbox would let the C module read
@@ -32,8 +34,19 @@ Options is cli.Cli {
 const exit_negative: u8 = 1  // The audit found something, or a query found nothing.
 const exit_trouble: u8 = 2
 
+fn show(table: Table, paths: [Text]) -> Report {
+  var report = Report {}
+  for argument in paths {
+    path = system.raw_name_bytes(argument)
+    report.show(path, entries.read_path(table, path))
+  }
+
+  report
+}
+
 fn run(table: Table, command: Command) -> Report {
   match command {
+    :show(paths) => show(table, paths)
     :granting(wanted) => reports.granting(entries.read_all(table), wanted)
     :audit => reports.audit_table(entries.read_all(table))
   }

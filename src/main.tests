@@ -56,3 +56,27 @@ test "a misspelled capability is an error, and not an empty answer" with scenari
     + "or unknown_bit_41 to unknown_bit_63 (see --help)\n"
   expect_run("granting cap_net_row", CommandResult { exit_code: 2, stderr })
 }
+
+test "show answers for each path, in the order asked" with scenarios {
+  expect_run("show /usr/bin/dumpcap /usr/bin/ping", CommandResult { stdout: dumpcap + ping })
+}
+
+test "a rejected entry adds nothing to its path's accepted one" with scenarios {
+  stderr =
+    "capbridge: /opt/relay: skipped entry 4: version 2 must carry a root owner, but it has none\n"
+  expect_run("show /opt/relay", CommandResult { stdout: relay, stderr })
+}
+
+test "a path with no accepted entry is reported, and the others are still answered" with scenarios {
+  stderr = """
+    capbridge: /opt/next: skipped entry 6: version 3 is unknown
+    capbridge: /opt/next: no accepted entry
+    capbridge: /bin/sh: no accepted entry
+
+    """
+  expect_run("show /opt/next /bin/sh /usr/bin/ping", CommandResult {
+    exit_code: 1,
+    stdout: ping,
+    stderr,
+  })
+}

@@ -14,7 +14,7 @@ pub fn granting(verdicts: [Verdict], wanted: [Capability]) -> List<Entry> {
   accepted(verdicts).filter(entry => entry.record.mask & mask == mask)
 }
 
-fn accepted(verdicts: [Verdict]) -> List<Entry> {
+pub fn accepted(verdicts: [Verdict]) -> List<Entry> {
   claim every entry: Entry { result.has(entry) == verdicts.has(:accepted(entry)) }
 
   verdicts.filter_map(verdict => verdict.entry())

@@ -8,6 +8,23 @@ import ./queries
 // `answer` is for standard output, and `warnings` are for standard error.
 pub data Report { answer: Text = "", warnings: List<Text> = [], is_success: Bool = true }
 
+// Adds the answer for one path, given the verdicts on its records.
+pub fn Report.show(edit self, path: [u8], verdicts: [Verdict]) {
+  found = queries.accepted(verdicts)
+  for entry in found { @answer.add(entry_line(entry)) }
+  for verdict in verdicts {
+    :rejected(rejection) = verdict else continue
+    @warnings.push(
+      "{printable(path)}: skipped entry {rejection.number}: {explain(rejection.reason)}"
+    )
+  }
+
+  if found.is_empty() {
+    @warnings.push("{printable(path)}: no accepted entry")
+    @is_success = false
+  }
+}
+
 pub fn granting(verdicts: [Verdict], wanted: [Capability]) -> Report {
   found = queries.granting(verdicts, wanted)
   var report = Report { is_success: not found.is_empty() }

@@ -38,3 +38,10 @@ test "a printed path can be read back" (path: List<u8>) {
 
   expect bytes == path
 }
+
+test "two accepted entries for one path are both shown, even if one grants nothing" {
+  var report = Report {}
+  report.show("/a", [verdict(1, 1, none, 1), verdict(2, 2, 7, 0)])
+  answer = "/a\tentry 1\tversion 1\tcap_chown\n/a\tentry 2\tversion 2, root owner 7\tnone\n"
+  expect report == Report { answer }
+}
