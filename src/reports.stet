@@ -33,8 +33,9 @@ pub fn granting(verdicts: [Verdict], wanted: [Capability]) -> Report {
   // This counts every rejected entry, since saying which of them match would draw on their masks.
   rejected = verdicts.count(verdict => verdict is :rejected(_))
   if rejected > 0 {
-    count = rejected.with_noun("rejected entry", "rejected entries")
-    report.warnings.push("skipped {count}, which the audit lists")
+    report.warnings.push(
+      "skipped {rejected} rejected {entry_noun(rejected)}, which the audit lists"
+    )
   }
 
   report
@@ -46,9 +47,13 @@ pub fn audit_table(verdicts: [Verdict]) -> Report {
   for finding in findings { answer.add(finding_line(finding)) }
 
   rejected = verdicts.count(verdict => verdict is :rejected(_))
-  total = verdicts.size.with_noun("entry", "entries")
-  answer.add("{total}: {verdicts.size - rejected} accepted, {rejected} rejected\n")
+  total = verdicts.size
+  answer.add("{total} {entry_noun(total)}: {total - rejected} accepted, {rejected} rejected\n")
   Report { answer, is_success: findings.is_empty() }
+}
+
+fn entry_noun(count: Int) -> Str {
+  if count == 1 { "entry" } else { "entries" }
 }
 
 fn entry_line(entry: Entry) -> Text {

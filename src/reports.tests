@@ -20,6 +20,11 @@ test "an unknown bit fails the audit, though its entry is accepted" {
   expect not audit_table([verdict(1, 1, none, 1 << 41)]).is_success
 }
 
+test "the audit's counts are all plain digits" {
+  verdicts = List.filled(1000, verdict(1, 1, none, 0))
+  expect audit_table(verdicts).answer == "1000 entries: 1000 accepted, 0 rejected\n"
+}
+
 expect printable("/opt/café bar") == "/opt/café bar"
 expect printable("a\tb\nc\\d") == `a\x09b\x0ac\x5cd`
 expect printable([0xff, 0x1b, 0, 0x7f]) == `\xff\x1b\x00\x7f`

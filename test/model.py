@@ -1,0 +1,143 @@
+#!/usr/bin/env python3
+"""Compares the built program with a plain model, on generated, damaged and large tables."""
+
+import os
+import random
+import struct
+import subprocess
+import sys
+from pathlib import Path
+
+sys.dont_write_bytecode = True
+from tables import SAMPLE, Record, pack
+
+KNOWN = """chown dac_override dac_read_search fowner fsetid kill setgid setuid setpcap
+linux_immutable net_bind_service net_broadcast net_admin net_raw ipc_lock ipc_owner sys_module
+sys_rawio sys_chroot sys_ptrace sys_pacct sys_admin sys_boot sys_nice sys_resource sys_time
+sys_tty_config mknod lease audit_write audit_control setfcap mac_override mac_admin syslog
+wake_alarm block_suspend audit_read perfmon bpf checkpoint_restore""".split()
+NAMES = [f"cap_{name}" for name in KNOWN] + [f"unknown_bit_{bit}" for bit in range(41, 64)]
+
+PATHS = [b"", b"/a", b"/b", b"/a/", b"/a b", b"/a\0", b"/a\n/b\t", b"/\xff", b"/\\xff", b"-x"]
+
+
+def printed(path):
+    """None of the tables here has a valid character outside ASCII."""
+    return "".join(chr(b) if 32 <= b < 127 and b != ord("\\") else f"\\x{b:02x}" for b in path)
+
+
+def names(mask, first_bit=0):
+    return ",".join(NAMES[bit] for bit in range(first_bit, mask.bit_length()) if mask >> bit & 1)
+
+
+def is_accepted(record):
+    return (record.version, record.owner is not None) in [(1, False), (2, True)]
+
+
+def answer(records, matches):
+    lines = []
+    for number, record in enumerate(records, 1):
+        if is_accepted(record) and matches(record):
+            version = "version 1" if record.version == 1 else f"version 2, root owner {record.owner}"
+            granted = names(record.mask) or "none"
+            lines.append(f"{printed(record.path)}\tentry {number}\t{version}\t{granted}\n")
+    return (0 if lines else 1), "".join(lines)
+
+
+def problems(record):
+    if record.version not in (1, 2):
+        yield f"rejected: version {record.version} is unknown"
+        return
+    if record.version == 1 and record.owner is not None:
+        yield f"rejected: version 1 must carry no root owner, but it has {record.owner}"
+    if record.version == 2 and record.owner is None:
+        yield "rejected: version 2 must carry a root owner, but it has none"
+    if unknown := names(record.mask, len(KNOWN)):
+        yield f"has unknown bits: {unknown}"
+
+
+def audit(records):
+    lines = [
+        f"{printed(record.path)}\tentry {number}\t{problem}\n"
+        for number, record in enumerate(records, 1)
+        for problem in problems(record)
+    ]
+    total, accepted = len(records), sum(map(is_accepted, records))
+    noun = "entry" if total == 1 else "entries"
+    summary = f"{total} {noun}: {accepted} accepted, {total - accepted} rejected\n"
+    return (1 if lines else 0), "".join(lines) + summary
+
+
+def unpack(data):
+    """Returns the records, or None if the table is damaged."""
+    try:
+        magic, count = struct.unpack_from("<4sI", data)
+        records, at = [], 8
+        for _ in range(count):
+            version, flags, size, mask = struct.unpack_from("<BBHQ", data, at)
+            layout = f"<12xI{size}s" if flags else f"<12x{size}s"
+            *owner, path = struct.unpack_from(layout, data, at)
+            records.append(Record(path, version, owner[0] if owner else None, mask))
+            at += struct.calcsize(layout)
+    except struct.error:
+        return None
+    return records if pack(records) == data else None
+
+
+def expect(arguments, expected):
+    run = subprocess.run([os.environ["PROGRAM"], "--folder", ".", *arguments], capture_output=True)
+    got = (run.returncode, run.stdout.decode())
+    assert got == expected, f"{arguments!r:.200}\n got {got!r:.2000}\n not {expected!r:.2000}"
+
+
+def check_commands(records, paths, bits):
+    Path("capabilities.fcap").write_bytes(pack(records))
+    expect(["audit"], audit(records))
+
+    wanted = sum(1 << bit for bit in set(bits))
+    granting = answer(records, lambda record: record.mask & wanted == wanted)
+    expect(["granting", *(NAMES[bit] for bit in bits)], granting)
+
+    shown = [answer(records, lambda record: record.path == path) for path in paths]
+    expect(["show", "--", *paths], (max(code for code, _ in shown), "".join(t for _, t in shown)))
+
+
+def check_generated_tables(rng):
+    def record():
+        version = rng.choice([1, 1, 1, 2, 2, 2, 0, 3, 255])
+        owner = rng.choice([None, None, None, 0, 1000, 2**32 - 1])
+        mask = rng.choice([0, 2**64 - 1, rng.getrandbits(41), rng.getrandbits(64)])
+        return Record(rng.choice(PATHS), version, owner, mask)
+
+    arguments = [path for path in PATHS if 0 not in path]
+    for turn in range(192):
+        records = [record() for _ in range(rng.choice([0, 1, 2, 5, 40]))]
+        paths = rng.choices(arguments, k=rng.randint(1, 3))
+        check_commands(records, paths, [turn % 64] + rng.choices(range(64), k=rng.randint(0, 1)))
+
+
+def check_damaged_tables():
+    whole = pack(SAMPLE)
+    copies = [whole[:size] for size in range(len(whole))] + [whole + b"\0"]
+    for at in range(len(whole)):
+        copies += [whole[:at] + bytes([whole[at] ^ flip]) + whole[at + 1 :] for flip in (1, 2, 255)]
+
+    for data in copies:
+        Path("capabilities.fcap").write_bytes(data)
+        records = unpack(data)
+        expect(["audit"], (2, "") if records is None else audit(records))
+
+
+def check_large_table(rng, count):
+    longest = b"/" * 65535
+    records = [
+        Record(b"/bin/%d" % rng.randrange(count), rng.randint(1, 3), rng.choice([None, n]), 1 << n % 64)
+        for n in range(count)
+    ]
+    records.append(Record(longest, 2, 2**32 - 1, 2**64 - 1))
+    check_commands(records, [longest, records[0].path, records[-2].path], [13])
+
+
+check_generated_tables(random.Random(1))
+check_damaged_tables()
+check_large_table(random.Random(2), 200_000)
