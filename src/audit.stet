@@ -5,11 +5,18 @@ import ./entries { Reason, Verdict }
 pub data Finding { number: u32, path: List<u8>, problem: Problem }
 pub type Problem = rejected(Reason) | unknown_bits(u64)
 
+// True if `finding` names this entry, and says something that's really wrong with it.
+spec fn is_about(finding: Finding, verdict: Verdict) -> Bool {
+  finding.number == verdict.number() and finding.path == verdict.path() and match finding.problem {
+    :rejected(reason) => verdict is :rejected(rejection) and rejection.reason == reason
+    :unknown_bits(bits) => bits != 0 and bits == verdict.unknown_bits()
+  }
+}
+
 fn findings_for(verdict: Verdict) -> List<Finding> {
+  claim every finding: Finding { result.has(finding) == is_about(finding, verdict) }
   claim result.count(finding => finding.problem is :rejected(_))
     == if verdict is :rejected(_) { 1 } else { 0 }
-  claim result.any(finding => finding.problem == :unknown_bits(verdict.unknown_bits()))
-    == (verdict.unknown_bits() != 0)
   claim result.is_empty() == (verdict is :accepted(_) and verdict.unknown_bits() == 0)
 
   number = verdict.number()
@@ -28,7 +35,11 @@ fn findings_for(verdict: Verdict) -> List<Finding> {
 }
 
 pub fn findings(verdicts: [Verdict]) -> List<Finding> {
-  // There's a finding for each rejected entry, and a table with none is clean.
+  // Nothing that's wrong is left out, and nothing is made up.
+  claim every finding: Finding {
+    result.has(finding) == any verdict in verdicts { is_about(finding, verdict) }
+  }
+
   claim result.count(finding => finding.problem is :rejected(_))
     == verdicts.count(verdict => verdict is :rejected(_))
   claim result.is_empty()

@@ -42,6 +42,8 @@ pub fn judge(take record: Record) -> Verdict {
 }
 
 fn read_one(table: Table, number: u32) -> Verdict {
+  claim result.number() == number
+
   record = table.record(number) catch unknown {
     return :rejected(Rejection {
       number,
@@ -55,6 +57,8 @@ fn read_one(table: Table, number: u32) -> Verdict {
 
 // Returns a verdict on each of the table's records, in order.
 pub fn read_all(table: Table) -> List<Verdict> {
+  claim every index, verdict in result { verdict.number() == index + 1 }
+
   var verdicts = List<Verdict>()
   for number in 1..=table.count() { verdicts.push(read_one(table, number)) }
   verdicts
