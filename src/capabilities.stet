@@ -130,11 +130,7 @@ pub fn unknown_bits(mask: u64) -> u64 {
   (mask >> known_count) << known_count
 }
 
-pub proof fn encoding_undoes_decoding(mask: u64) {
-  claim encode(decode(mask)) == mask
-
-  same_bits_are_equal(encode(decode(mask)), mask)
-}
+pub proof fn encoding_undoes_decoding(mask: u64) { claim encode(decode(mask)) == mask }
 
 // A name reads back as the capability that it was printed for, so no two bits share a name.
 pub proof fn names_read_back(capability: Capability) {
@@ -144,9 +140,4 @@ pub proof fn names_read_back(capability: Capability) {
 // A bit has only one capability, and so only one name.
 pub proof fn one_name_for_each_bit(a: Capability, b: Capability) {
   claim (a.bit() == b.bit()) == (a.name() == b.name())
-}
-
-proof fn same_bits_are_equal(a: u64, b: u64) {
-  require every bit in 0..64 { has_bit(a, bit) == has_bit(b, bit) }
-  claim a == b by bits
 }
