@@ -41,6 +41,9 @@ ln -s ../elsewhere/capabilities.fcap tables/outside
 expect_refusal 'Permission denied' --folder tables --table outside audit
 expect_refusal "can't have a slash" --folder tables --table ../elsewhere/capabilities.fcap audit
 
+# Asking about a path doesn't let the C module read it.
+expect_refusal 'Permission denied' --folder tables --table outside show "$PWD/elsewhere"
+
 mkfifo tables/pipe
 expect_refusal "isn't a regular file" --folder tables --table pipe audit
 expect_refusal 'No such file' --folder tables --table missing audit
