@@ -21,14 +21,25 @@ pub spec fn fields_agree(record: Record) -> Bool {
     or (record.version == 2 and record.root_owner is not none)
 }
 
+// True if `reason` is what's really wrong with a record whose version is known.
+spec fn is_reason_for(reason: Reason, record: Record) -> Bool {
+  match reason {
+    :unexpected_owner(owner) => record.version == 1 and record.root_owner == owner
+    :missing_owner => record.version == 2 and record.root_owner is none
+    :unknown_version(_) => false
+  }
+}
+
 pub fn judge(take record: Record) -> Verdict {
   proved require is_known_version(record.version)
   claim (result is :accepted(_)) == fields_agree(old record)
+  claim result.number() == old record.number, result.path() == old record.path
   claim result.unknown_bits() == capabilities.unknown_bits(old record.mask)
   claim match result {
     :accepted(entry) => entry.record == old record
-    :rejected(rejection) =>
-      rejection.number == old record.number and rejection.path == old record.path
+    :rejected(rejection) => rejection.number == old record.number
+      and rejection.path == old record.path
+      and is_reason_for(rejection.reason, old record)
   }
 
   reason: Reason = match record.root_owner {
