@@ -52,8 +52,28 @@ pub fn judge(take record: Record) -> Verdict {
   :rejected(Rejection { number: record.number, path: record.path, reason, unknown_bits })
 }
 
+// True if C was asked for this number, and `verdict` is what its answer deserves: the verdict of
+// `judge` on a record, or a rejection for an unknown version.
+spec fn is_verdict_on(verdict: Verdict, number: Int) -> Bool {
+  is_judged = any Table.record(_, asked) returned record {
+    asked == number and is_known_version(record.version) and verdict == judge(record)
+  }
+
+  is_refused = any Table.record(_, asked) failed unknown {
+    asked == number
+      and verdict is :rejected(rejection)
+      and rejection.number == number
+      and rejection.path == unknown.path
+      and rejection.reason == :unknown_version(unknown.version)
+      and rejection.unknown_bits == 0
+  }
+
+  is_judged or is_refused
+}
+
 fn read_one(table: Table, number: u32) -> Verdict {
   claim result.number() == number
+  claim is_verdict_on(result, number)
 
   record = table.record(number) catch unknown {
     return :rejected(Rejection {
@@ -69,6 +89,8 @@ fn read_one(table: Table, number: u32) -> Verdict {
 // Returns a verdict on each of the table's records, in order.
 pub fn read_all(table: Table) -> List<Verdict> {
   claim every index, verdict in result { verdict.number() == index + 1 }
+  claim any Table.count returned count { result.size == count }
+  claim every index, verdict in result { is_verdict_on(verdict, index + 1) }
 
   var verdicts = List<Verdict>()
   for number in 1..=table.count() { verdicts.push(read_one(table, number)) }
@@ -78,9 +100,18 @@ pub fn read_all(table: Table) -> List<Verdict> {
 // Returns a verdict on each record that has exactly this path, in order.
 pub fn read_path(table: Table, path: [u8]) -> List<Verdict> {
   claim every verdict in result { verdict.path() == path }
+  claim any Table.find(_, asked) returned numbers {
+    asked == path
+      and result.size == numbers.size
+      and every index, verdict in result { is_verdict_on(verdict, numbers[index]) }
+  }
 
   var verdicts = List<Verdict>()
-  for number in table.find(path) {
+  numbers = table.find(path)
+  for done, number in numbers {
+    invariant verdicts.size == done
+    invariant every index, verdict in verdicts { is_verdict_on(verdict, numbers[index]) }
+
     verdict = read_one(table, number)
     if verdict.path() != path { panic("the C module found an entry for another path") }
     verdicts.push(verdict)
