@@ -4,17 +4,33 @@
 import ./capabilities { Capability }
 import ./entries { Entry, Verdict }
 
+// The accepted entries, each once and in order.
+pub spec fn accepted_in(verdicts: [Verdict]) -> [Entry] {
+  verdicts.flat_map(verdict => if verdict is :accepted(entry) { [entry] } else { [] })
+}
+
+pub spec fn grants_all(entry: Entry, wanted: [Capability]) -> Bool {
+  wanted.all(capability => has_bit(entry.record.mask, capability.bit()))
+}
+
 // Returns the accepted entries that grant every one of `wanted`.
 pub fn granting(verdicts: [Verdict], wanted: [Capability]) -> List<Entry> {
-  claim result == accepted(verdicts).filter(entry => {
-    wanted.all(capability => has_bit(entry.record.mask, capability.bit()))
-  })
+  claim result == accepted_in(verdicts).filter(entry => grants_all(entry, wanted))
 
   mask = capabilities.encode(wanted)
-  accepted(verdicts).filter(entry => entry.record.mask & mask == mask)
+  accepted(verdicts).filter(entry => has_all_bits(entry.record.mask, mask))
+}
+
+fn has_all_bits(mask: u64, bits: u64) -> Bool {
+  claim result == every bit in 0..64 {
+    if has_bit(bits, bit) { has_bit(mask, bit) }
+  }
+
+  mask & bits == bits
 }
 
 pub fn accepted(verdicts: [Verdict]) -> List<Entry> {
+  claim result == accepted_in(verdicts)
   claim every entry: Entry { result.has(entry) == verdicts.has(:accepted(entry)) }
 
   verdicts.filter_map(verdict => verdict.entry())
