@@ -13,7 +13,29 @@ spec fn is_about(finding: Finding, verdict: Verdict) -> Bool {
   }
 }
 
+// What the audit has to list for an entry: why it's rejected, and then its unknown bits.
+pub spec fn findings_due(verdict: Verdict) -> [Finding] {
+  rejected: [Problem] = if verdict is :rejected(rejection) {
+    [:rejected(rejection.reason)]
+  } else {
+    []
+  }
+
+  unknown: [Problem] = if verdict.unknown_bits() != 0 {
+    [:unknown_bits(verdict.unknown_bits())]
+  } else {
+    []
+  }
+
+  (rejected + unknown).map(problem => Finding {
+    number: verdict.number(),
+    path: verdict.path(),
+    problem,
+  })
+}
+
 fn findings_for(verdict: Verdict) -> List<Finding> {
+  claim result == findings_due(verdict)
   claim every finding: Finding { result.has(finding) == is_about(finding, verdict) }
   claim result.count(finding => finding.problem is :rejected(_))
     == if verdict is :rejected(_) { 1 } else { 0 }
@@ -35,6 +57,8 @@ fn findings_for(verdict: Verdict) -> List<Finding> {
 }
 
 pub fn findings(verdicts: [Verdict]) -> List<Finding> {
+  claim result == verdicts.flat_map(verdict => findings_due(verdict))
+
   // Nothing that's wrong is left out, and nothing is made up.
   claim every finding: Finding {
     result.has(finding) == any verdict in verdicts { is_about(finding, verdict) }
