@@ -69,6 +69,9 @@ pub fn Capability.bit(self) -> Bit {
 }
 
 pub fn Capability.name(self) -> Text {
+  claim result != "none"
+  claim every byte in result.bytes { byte is 'a'..='z' | '0'..='9' | '_' }
+
   match self {
     :known(known) => known.name
     :unknown(bit) => "{unknown_prefix}{bit}"

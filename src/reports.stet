@@ -1,5 +1,7 @@
 // Words what each command prints. Columns are separated by tabs.
 
+part proofs/reports
+
 import ./audit { Finding }
 import ./capabilities { Capability }
 import ./entries { Entry, Reason, Verdict }
@@ -80,8 +82,30 @@ fn explain(reason: Reason) -> Text {
 }
 
 fn names(mask: u64) -> Text {
+  claim if mask == 0 { result == "none" }
+  claim if mask != 0 {
+    result.parts(',') == capabilities.decode(mask).map(capability => capability.name().bytes)
+  }
+
+  // Whoever splits the text at its commas finds each set bit's name once, and no other bit's.
+  claim every capability: Capability {
+    result.parts(',').count_of(capability.name().bytes)
+      == if has_bit(mask, capability.bit()) { 1 } else { 0 }
+  }
+
   if mask == 0 { return "none" }
-  capabilities.decode(mask).map(capability => capability.name()).join(",")
+  decoded = capabilities.decode(mask)
+  words = decoded.map(capability => capability.name())
+  prove decoded.size > 0 by { capabilities.encoding_undoes_decoding(mask) }
+  proof splitting_undoes_joining(words.map(word => word.bytes))
+  prove every capability: Capability {
+    decoded.map(other => other.name().bytes).count_of(capability.name().bytes)
+      == decoded.count(other => other.bit() == capability.bit())
+  } by {
+    names_count_as_bits(decoded, capability)
+  }
+
+  words.join(",")
 }
 
 // A stored path may hold any bytes. They're escaped so that a path can't forge a column or a line,
