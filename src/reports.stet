@@ -58,13 +58,42 @@ fn entry_noun(count: Int) -> Str {
   if count == 1 { "entry" } else { "entries" }
 }
 
+// True if `text` is one whole line, and splitting it at its tabs gives just these columns.
+spec fn has_columns(text: [u8], columns: [[u8]]) -> Bool {
+  text == columns.join("\t") + "\n" and every column in columns { is_one_column(column) }
+}
+
+spec fn is_one_column(text: [u8]) -> Bool {
+  every byte in text { byte >= ' ' }
+}
+
 fn entry_line(entry: Entry) -> Text {
+  claim has_columns(result, [
+    printable(entry.record.path).bytes,
+    "entry {entry.record.number}".bytes,
+    if entry.record.root_owner is some(id) {
+      "version 2, root owner {id}".bytes
+    } else {
+      "version 1".bytes
+    },
+    names(entry.record.mask).bytes,
+  ])
+
   record = entry.record
   owner = if record.root_owner is some(id) { ", root owner {id}" } else { "" }
   "{printable(record.path)}\tentry {record.number}\tversion {record.version}{owner}\t{names(record.mask)}\n"
 }
 
 fn finding_line(finding: Finding) -> Text {
+  claim has_columns(result, [
+    printable(finding.path).bytes,
+    "entry {finding.number}".bytes,
+    match finding.problem {
+      :rejected(reason) => "rejected: {explain(reason)}".bytes
+      :unknown_bits(bits) => "has unknown bits: {names(bits)}".bytes
+    },
+  ])
+
   problem = match finding.problem {
     :rejected(reason) => "rejected: {explain(reason)}"
     :unknown_bits(bits) => "has unknown bits: {names(bits)}"
@@ -82,6 +111,7 @@ fn explain(reason: Reason) -> Text {
 }
 
 fn names(mask: u64) -> Text {
+  claim is_one_column(result)
   claim if mask == 0 { result == "none" }
   claim if mask != 0 {
     result.parts(',') == capabilities.decode(mask).map(capability => capability.name().bytes)
@@ -111,6 +141,9 @@ fn names(mask: u64) -> Text {
 // A stored path may hold any bytes. They're escaped so that a path can't forge a column or a line,
 // or control the terminal, and so that two paths are never written the same way.
 pub fn printable(path: [u8]) -> Text {
+  claim is_one_column(result)
+  claim if path.all(byte => ' ' <= byte <= '~' and byte != '\\') { result.bytes == path }
+
   var text = "", at = 0
   while at < path.size {
     if path.decode_char(at) is some((char, size))
