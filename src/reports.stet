@@ -10,8 +10,29 @@ import ./queries
 // `answer` is for standard output, and `warnings` are for standard error.
 pub data Report { answer: Text = "", warnings: List<Text> = [], is_success: Bool = true }
 
+pub spec fn entry_lines(found: [Entry]) -> [u8] { found.flat_map(entry => entry_line(entry).bytes) }
+
+// A warning for each of a path's rejected entries, and one if it has no other.
+pub spec fn path_warnings(path: [u8], verdicts: [Verdict]) -> [[u8]] {
+  skipped = verdicts.flat_map(verdict => if verdict is :rejected(rejection) {
+    ["{printable(path)}: skipped entry {rejection.number}: {explain(rejection.reason)}".bytes]
+  } else {
+    []
+  })
+
+  if verdicts.any(verdict => verdict is :accepted(_)) {
+    skipped
+  } else {
+    skipped + ["{printable(path)}: no accepted entry".bytes]
+  }
+}
+
 // Adds the answer for one path, given the verdicts on its records.
 pub fn Report.show(edit self, path: [u8], verdicts: [Verdict]) {
+  claim @answer.bytes == (old @answer).bytes + entry_lines(queries.accepted_in(verdicts))
+  claim @warnings == old @warnings + path_warnings(path, verdicts)
+  claim @is_success == (old @is_success and verdicts.any(verdict => verdict is :accepted(_)))
+
   found = queries.accepted(verdicts)
   for entry in found { @answer.add(entry_line(entry)) }
   for verdict in verdicts {
@@ -27,7 +48,20 @@ pub fn Report.show(edit self, path: [u8], verdicts: [Verdict]) {
   }
 }
 
+pub spec fn rejected_count(verdicts: [Verdict]) -> Int {
+  verdicts.count(verdict => verdict is :rejected(_))
+}
+
 pub fn granting(verdicts: [Verdict], wanted: [Capability]) -> Report {
+  spec matching = queries.accepted_in(verdicts).filter(entry => queries.grants_all(entry, wanted))
+  claim result.answer.bytes == entry_lines(matching)
+  claim result.is_success == (matching.size > 0)
+  claim result.warnings == match rejected_count(verdicts) {
+    0 => []
+    1 => ["skipped 1 rejected entry, which the audit lists"]
+    else => ["skipped {rejected_count(verdicts)} rejected entries, which the audit lists"]
+  }
+
   found = queries.granting(verdicts, wanted)
   var report = Report { is_success: not found.is_empty() }
   for entry in found { report.answer.add(entry_line(entry)) }
@@ -43,7 +77,20 @@ pub fn granting(verdicts: [Verdict], wanted: [Capability]) -> Report {
   report
 }
 
+spec fn totals_line(verdicts: [Verdict]) -> [u8] {
+  accepted = verdicts.count(verdict => verdict is :accepted(_))
+  noun = if verdicts.size == 1 { "entry" } else { "entries" }
+  "{verdicts.size} {noun}: {accepted} accepted, {rejected_count(verdicts)} rejected\n"
+}
+
 pub fn audit_table(verdicts: [Verdict]) -> Report {
+  spec due = verdicts.flat_map(verdict => audit.findings_due(verdict))
+  claim result.answer.bytes
+    == due.flat_map(finding => finding_line(finding).bytes) + totals_line(verdicts)
+  claim result.is_success
+    == verdicts.all(verdict => verdict is :accepted(entry) and entry.record.mask < 1 << 41)
+  claim result.warnings.is_empty()
+
   findings = audit.findings(verdicts)
   var answer = ""
   for finding in findings { answer.add(finding_line(finding)) }
