@@ -6,8 +6,9 @@ import grants
 import io
 import system
 import ./capabilities { Capability }
-import ./entries
+import ./entries { Verdict }
 import ./loader { Table }
+import ./queries
 import ./reports { Report }
 
 // Tells what each path was allowed to do, from a packed file-capability table.
@@ -34,9 +35,37 @@ Options is cli.Cli {
 const exit_negative: u8 = 1  // The audit found something, or a query found nothing.
 const exit_trouble: u8 = 2
 
+// The verdicts that each lookup of a path has given so far.
+spec fn lookups() -> [[Verdict]] { entries.read_path.calls.map(call => call.result else []) }
+
+// The warnings for each of `paths`, where `found` has the verdicts on each one's records.
+spec fn warnings_for(paths: [Text], found: [[Verdict]]) -> [[u8]] {
+  verdicts = found.last() else return []
+  argument = paths.get(found.size - 1) else return []
+  warnings_for(paths, found[..found.size - 1])
+    + reports.path_warnings(system.raw_name_bytes(argument), verdicts)
+}
+
 fn show(table: Table, paths: [Text]) -> Report {
+  // Each path is looked up once, in the order asked.
+  claim entries.read_path.calls.size == paths.size
+  claim before entries.read_path(_, path) {
+    paths.get(entries.read_path.calls.size) is some(argument)
+      and path == system.raw_name_bytes(argument)
+  }
+
+  claim result.answer.bytes
+    == lookups().flat_map(verdicts => reports.entry_lines(queries.accepted_in(verdicts)))
+  claim result.warnings == warnings_for(paths, lookups())
+  claim result.is_success == every entries.read_path returned verdicts {
+    verdicts.any(verdict => verdict is :accepted(_))
+  }
+
   var report = Report {}
-  for argument in paths {
+  for done, argument in paths {
+    invariant entries.read_path.calls.size == done
+    invariant report.warnings == warnings_for(paths, lookups())
+
     path = system.raw_name_bytes(argument)
     report.show(path, entries.read_path(table, path))
   }
@@ -45,6 +74,14 @@ fn show(table: Table, paths: [Text]) -> Report {
 }
 
 fn run(table: Table, command: Command) -> Report {
+  claim match command {
+    :show(paths) => any show(_, asked) returned report { asked == paths and result == report }
+    :granting(wanted) => any entries.read_all returned verdicts {
+      result == reports.granting(verdicts, wanted)
+    }
+    :audit => any entries.read_all returned verdicts { result == reports.audit_table(verdicts) }
+  }
+
   match command {
     :show(paths) => show(table, paths)
     :granting(wanted) => reports.granting(entries.read_all(table), wanted)
@@ -52,9 +89,44 @@ fn run(table: Table, command: Command) -> Report {
   }
 }
 
-fn warn(message: Str) { Log.line("capbridge: {system.unquoted_line(message)}") }
+fn warn(message: Str) {
+  claim Log.line.calls.size == 1
+
+  Log.line("capbridge: {system.unquoted_line(message)}")
+}
+
+fn warn_all(messages: [Text]) {
+  claim warn.calls.size == messages.size
+  claim before warn(message) { messages.get(warn.calls.size) == message }
+
+  for message in messages { warn(message) }
+}
 
 fn main() -> u8 {
+  // There's only one table in a run, and it's the one that was named.
+  claim Table.open.calls.size <= 1
+  claim before Table.open(_, name) {
+    any cli.read<Options> returned options { name == options.table }
+  }
+
+  claim before run(_, command) {
+    any cli.read<Options> returned options { command == options.command }
+  }
+
+  // A table that's refused gets no answer.
+  claim if Table.open failed _ { result == 2 and io.printed() == [] }
+
+  // Unless there's trouble, the report is printed whole, with its warnings, and sets the exit code.
+  claim (result == 2)
+    == (cli.read<Options> failed _ or Table.open failed _ or io.with_stdout failed _)
+  claim if result != 2 {
+    any run returned report {
+      io.printed() == report.answer.bytes
+        and warn_all(report.warnings) called
+        and result == if report.is_success { 0 } else { 1 }
+    }
+  }
+
   options = cli.read<Options>("capbridge") catch e { return cli.report(e) }
   folder = grants.readable(options.folder.path())
   table = Table.open(folder, options.table) catch e {
@@ -68,6 +140,6 @@ fn main() -> u8 {
     return exit_trouble
   }
 
-  for warning in report.warnings { warn(warning) }
+  warn_all(report.warnings)
   if report.is_success { 0 } else { exit_negative }
 }
