@@ -3,13 +3,12 @@
 
 import os
 import random
-import struct
 import subprocess
 import sys
 from pathlib import Path
 
 sys.dont_write_bytecode = True
-from tables import SAMPLE, Record, pack
+from tables import SAMPLE, Damaged, Record, pack, unpack
 
 KNOWN = """chown dac_override dac_read_search fowner fsetid kill setgid setuid setpcap
 linux_immutable net_bind_service net_broadcast net_admin net_raw ipc_lock ipc_owner sys_module
@@ -34,6 +33,20 @@ def is_accepted(record):
     return (record.version, record.owner is not None) in [(1, False), (2, True)]
 
 
+def reason(record):
+    """Says why a record is rejected."""
+    if record.version == 1:
+        return f"version 1 must carry no root owner, but it has {record.owner}"
+    if record.version == 2:
+        return "version 2 must carry a root owner, but it has none"
+    return f"version {record.version} is unknown"
+
+
+def outcome(code, lines, warnings):
+    """Returns the exit code, standard output and standard error."""
+    return code, "".join(lines), "".join(f"capbridge: {warning}\n" for warning in warnings)
+
+
 def answer(records, matches):
     lines = []
     for number, record in enumerate(records, 1):
@@ -41,18 +54,35 @@ def answer(records, matches):
             version = "version 1" if record.version == 1 else f"version 2, root owner {record.owner}"
             granted = names(record.mask) or "none"
             lines.append(f"{printed(record.path)}\tentry {number}\t{version}\t{granted}\n")
-    return (0 if lines else 1), "".join(lines)
+    return lines
+
+
+def granting(records, wanted):
+    lines = answer(records, lambda record: record.mask & wanted == wanted)
+    rejected = sum(not is_accepted(record) for record in records)
+    noun = "entry" if rejected == 1 else "entries"
+    warnings = [f"skipped {rejected} rejected {noun}, which the audit lists"] if rejected else []
+    return outcome(0 if lines else 1, lines, warnings)
+
+
+def show(records, paths):
+    code, lines, warnings = 0, [], []
+    for path in paths:
+        found = answer(records, lambda record: record.path == path)
+        lines += found
+        for number, record in enumerate(records, 1):
+            if record.path == path and not is_accepted(record):
+                warnings.append(f"{printed(path)}: skipped entry {number}: {reason(record)}")
+        if not found:
+            code = 1
+            warnings.append(f"{printed(path)}: no accepted entry")
+    return outcome(code, lines, warnings)
 
 
 def problems(record):
-    if record.version not in (1, 2):
-        yield f"rejected: version {record.version} is unknown"
-        return
-    if record.version == 1 and record.owner is not None:
-        yield f"rejected: version 1 must carry no root owner, but it has {record.owner}"
-    if record.version == 2 and record.owner is None:
-        yield "rejected: version 2 must carry a root owner, but it has none"
-    if unknown := names(record.mask, len(KNOWN)):
+    if not is_accepted(record):
+        yield f"rejected: {reason(record)}"
+    if record.version in (1, 2) and (unknown := names(record.mask, len(KNOWN))):
         yield f"has unknown bits: {unknown}"
 
 
@@ -65,29 +95,14 @@ def audit(records):
     total, accepted = len(records), sum(map(is_accepted, records))
     noun = "entry" if total == 1 else "entries"
     summary = f"{total} {noun}: {accepted} accepted, {total - accepted} rejected\n"
-    return (1 if lines else 0), "".join(lines) + summary
-
-
-def unpack(data):
-    """Returns the records, or None if the table is damaged."""
-    try:
-        magic, count = struct.unpack_from("<4sI", data)
-        records, at = [], 8
-        for _ in range(count):
-            version, flags, size, mask = struct.unpack_from("<BBHQ", data, at)
-            layout = f"<12xI{size}s" if flags else f"<12x{size}s"
-            *owner, path = struct.unpack_from(layout, data, at)
-            records.append(Record(path, version, owner[0] if owner else None, mask))
-            at += struct.calcsize(layout)
-    except struct.error:
-        return None
-    return records if pack(records) == data else None
+    return outcome(1 if lines else 0, lines + [summary], [])
 
 
 def expect(arguments, expected):
     run = subprocess.run([os.environ["PROGRAM"], "--folder", ".", *arguments], capture_output=True)
-    got = (run.returncode, run.stdout.decode())
-    assert got == expected, f"{arguments!r:.200}\n got {got!r:.2000}\n not {expected!r:.2000}"
+    got = (run.returncode, run.stdout.decode(), run.stderr.decode())
+    for part, was, due in zip(["exit code", "output", "standard error"], got, expected):
+        assert was == due, f"{part} of {arguments!r:.200}\n got {was!r:.2000}\n not {due!r:.2000}"
 
 
 def check_commands(records, paths, bits):
@@ -95,11 +110,8 @@ def check_commands(records, paths, bits):
     expect(["audit"], audit(records))
 
     wanted = sum(1 << bit for bit in set(bits))
-    granting = answer(records, lambda record: record.mask & wanted == wanted)
-    expect(["granting", *(NAMES[bit] for bit in bits)], granting)
-
-    shown = [answer(records, lambda record: record.path == path) for path in paths]
-    expect(["show", "--", *paths], (max(code for code, _ in shown), "".join(t for _, t in shown)))
+    expect(["granting", *(NAMES[bit] for bit in bits)], granting(records, wanted))
+    expect(["show", "--", *paths], show(records, paths))
 
 
 def check_generated_tables(rng):
@@ -124,8 +136,12 @@ def check_damaged_tables():
 
     for data in copies:
         Path("capabilities.fcap").write_bytes(data)
-        records = unpack(data)
-        expect(["audit"], (2, "") if records is None else audit(records))
+        try:
+            expect(["audit"], audit(unpack(data)))
+        except Damaged as damage:
+            refusal = outcome(2, [], [f"can't load ./capabilities.fcap: {damage}"])
+            for command in ["audit"], ["granting", "cap_net_raw"], ["show", "/usr/bin/ping"]:
+                expect(command, refusal)
 
 
 def check_large_table(rng, count):
@@ -135,7 +151,8 @@ def check_large_table(rng, count):
         for n in range(count)
     ]
     records.append(Record(longest, 2, 2**32 - 1, 2**64 - 1))
-    check_commands(records, [longest, records[0].path, records[-2].path], [13])
+    records.append(Record(longest, 2, None, 1))
+    check_commands(records, [longest, records[0].path, records[count - 1].path], [13])
 
 
 check_generated_tables(random.Random(1))

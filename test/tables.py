@@ -1,4 +1,4 @@
-"""Packs tables for the tests. Run it by itself to rewrite those in testdata/tables."""
+"""Packs and unpacks tables for the tests. Run it to rewrite those in testdata/tables."""
 
 import struct
 from collections import namedtuple
@@ -26,6 +26,36 @@ def pack_record(record):
 
 def pack(records):
     return b"FCAP" + struct.pack("<I", len(records)) + b"".join(map(pack_record, records))
+
+
+class Damaged(Exception):
+    """Holds the reason that the C module has to give for refusing a table."""
+
+
+def unpack(data):
+    if len(data) < 8 or data[:4] != b"FCAP":
+        raise Damaged("it isn't a capability table")
+
+    (count,) = struct.unpack_from("<I", data, 4)
+    if len(data) < 8 + 12 * count:
+        raise Damaged(f"it's too short for its entry count of {count}")
+
+    records, at = [], 8
+    for number in range(1, count + 1):
+        if at + 1 < len(data) and data[at + 1] > 1:
+            raise Damaged(f"entry {number} has unknown flags 0x{data[at + 1]:02x}")
+        try:
+            version, flags, size, mask = struct.unpack_from("<BBHQ", data, at)
+            layout = f"<12xI{size}s" if flags else f"<12x{size}s"
+            *owner, path = struct.unpack_from(layout, data, at)
+        except struct.error:
+            raise Damaged(f"entry {number} is cut short") from None
+        records.append(Record(path, version, owner[0] if owner else None, mask))
+        at += struct.calcsize(layout)
+
+    if pack(records) != data:
+        raise Damaged("it has data after its last entry")
+    return records
 
 
 if __name__ == "__main__":
