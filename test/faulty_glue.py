@@ -1,0 +1,74 @@
+#!/usr/bin/env python3
+"""Builds the program around faulty_glue.c, to try what only a C module that misbehaves can reach."""
+
+import os
+import shutil
+import subprocess
+import sys
+from pathlib import Path
+
+sys.dont_write_bytecode = True
+from tables import SAMPLE, Record, pack
+
+PROJECT = Path(__file__).resolve().parent.parent
+FAULTY = "copy/main"
+FOLDER = Path("tables")
+GUARD = "stopped: Ensures at src/loader.stet"
+
+
+def build():
+    for folder in "src", "legacy":
+        shutil.copytree(PROJECT / folder, f"copy/{folder}")
+    shutil.copy(PROJECT / "package.stet", "copy")
+
+    # Only the glue's own file can include stet.h, so the real glue is pasted in.
+    glue = Path("copy/src/loader.c")
+    wrapper = (PROJECT / "test/faulty_glue.c").read_text()
+    glue.write_text(wrapper.replace('#include "../src/loader.c"', glue.read_text()))
+    subprocess.run(["stet", "build", "-o", "main"], cwd="copy", check=True)
+
+
+def command(program, table, arguments):
+    return [program, "--folder", FOLDER, "--table", table, *arguments]
+
+
+def run(program, table, records, arguments):
+    """Returns the exit code, standard output and standard error."""
+    (FOLDER / table).write_bytes(pack(records))
+    ended = subprocess.run(command(program, table, arguments), capture_output=True, text=True)
+    return ended.returncode, ended.stdout, ended.stderr
+
+
+def each_command(path):
+    return [["audit"], ["granting", "cap_net_raw"], ["show", "/usr/bin/ping", path]]
+
+
+def expect_stop(fault, records, arguments, cause):
+    code, output, errors = run(FAULTY, fault, records, arguments)
+    assert (code, output) == (101, "") and cause in errors, (fault, arguments, code, output, errors)
+
+
+def check_without_fault():
+    for arguments in each_command("/opt/relay"):
+        expected = run(os.environ["PROGRAM"], "sample", SAMPLE, arguments)
+        assert run(FAULTY, "sample", SAMPLE, arguments) == expected, arguments
+
+
+def check_bad_answers():
+    """A bad answer from C stops the program, before even the good entry ahead of it is printed."""
+    ping = SAMPLE[0]
+    for arguments in each_command("/b"):
+        for version in 0, 3, 255:
+            records = [ping, Record(b"/b", version, None, 0)]
+            expect_stop("sends_any_version", records, arguments, GUARD)
+
+        expect_stop("refuses_any_version", [ping], arguments, "doesn't fit any of this operation's")
+        expect_stop("sends_first_record", [ping, ping], arguments, GUARD)
+
+    expect_stop("finds_other_path", SAMPLE, ["show", "/opt/relay"], "an entry for another path")
+
+
+build()
+FOLDER.mkdir()
+check_without_fault()
+check_bad_answers()
