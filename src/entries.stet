@@ -61,6 +61,7 @@ spec fn is_verdict_on(verdict: Verdict, number: Int) -> Bool {
 
   is_refused = any Table.record(_, asked) failed unknown {
     asked == number
+      and unknown.number == number
       and verdict is :rejected(rejection)
       and rejection.number == number
       and rejection.path == unknown.path
@@ -76,6 +77,10 @@ fn read_one(table: Table, number: u32) -> Verdict {
   claim is_verdict_on(result, number)
 
   record = table.record(number) catch unknown {
+    if unknown.number != number {
+      panic("the C module refused another entry than was asked for")
+    }
+
     return :rejected(Rejection {
       number,
       path: unknown.path,

@@ -22,6 +22,7 @@ pub port Loader {
 
   // Returns the numbers of the records that have exactly this path, in order.
   Table.find(self, path: [u8]) readonly -> List<u32>
+    guarded claim every at in 1..result.size { result[at - 1] < result[at] }
 
   // The glue fails with UnknownVersion so that the other records can still be read. If it ever let
   // one through, the guard would stop the program before any code saw the record.

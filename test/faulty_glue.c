@@ -22,7 +22,10 @@ static StetOutcome loader_Table_open(Text folder, Text name, StetOutcome ok(Tabl
 
 static U32List loader_Table_find(Table *self, Bytes path) {
   if (is_fault("finds_other_path")) return real_find(self, (Bytes){(uint8_t *)"/usr/bin/ping", 13});
-  return real_find(self, path);
+
+  U32List numbers = real_find(self, path);
+  if (is_fault("finds_twice")) stet_push(&numbers, numbers.data[0]);
+  return numbers;
 }
 
 static StetOutcome loader_Table_record(Table *self, uint32_t number, StetOutcome ok(Record result)) {

@@ -65,6 +65,9 @@ def check_bad_answers():
         expect_stop("refuses_any_version", [ping], arguments, "doesn't fit any of this operation's")
         expect_stop("sends_first_record", [ping, ping], arguments, GUARD)
 
+    expect_stop("sends_first_record", [SAMPLE[-1], ping], ["audit"], "refused another entry")
+    expect_stop("finds_twice", SAMPLE, ["show", "/usr/bin/ping"], GUARD)
+    expect_stop("finds_twice", SAMPLE, ["show", "/opt/relay"], GUARD)
     expect_stop("finds_other_path", SAMPLE, ["show", "/opt/relay"], "an entry for another path")
 
 
