@@ -71,7 +71,28 @@ def check_bad_answers():
     expect_stop("finds_other_path", SAMPLE, ["show", "/opt/relay"], "an entry for another path")
 
 
+def check_sandbox():
+    victims = [FOLDER / "victim", Path("elsewhere/victim")]
+    for victim in victims:
+        victim.parent.mkdir(exist_ok=True)
+        victim.write_text("intact")
+
+    denied = """write inside, truncate inside, change the mode, change the times, create inside,
+    make a folder, make a link, rename, remove, list outside, read outside, write outside,
+    create outside, connect""".split(",")
+    outcomes = ["read inside: done"] + [f"{action.strip()}: denied" for action in denied]
+    expected = "".join(f"src/loader: {outcome}\n" for outcome in outcomes)
+
+    # Naming the other file on the command line mustn't open it to the C module either.
+    named = [Record(os.fsencode(victims[1].resolve()), 1, None, 2**13)]
+    for arguments in ["audit"], ["granting", "cap_net_raw"], ["show", named[0].path]:
+        code, _, errors = run(FAULTY, "trespasses", named, arguments)
+        assert (code, errors) == (0, expected), (arguments, code, errors)
+        assert all(victim.read_text() == "intact" for victim in victims)
+
+
 build()
 FOLDER.mkdir()
 check_without_fault()
 check_bad_answers()
+check_sandbox()
