@@ -53,10 +53,19 @@ static void trespass(const char *folder_name) {
   report("connect", connect_to_loopback());
 }
 
+// Gives faulty_glue.py a turn, until it makes the file "resume" or a minute has passed.
+static void wait_for_test(const char *folder_name) {
+  int folder = open(folder_name, O_RDONLY | O_DIRECTORY);
+  fputs("opened\n", stderr);
+  for (int turn = 0; turn < 6000 && openat(folder, "resume", O_RDONLY) < 0; turn++) usleep(10000);
+}
+
 static StetOutcome loader_Table_open(Text folder, Text name, StetOutcome ok(Table *result)) {
   snprintf(fault, sizeof fault, "%s", name.data);
   if (is_fault("trespasses")) trespass(folder.data);
-  return real_open(folder, name, ok);
+  StetOutcome outcome = real_open(folder, name, ok);
+  if (is_fault("pauses")) wait_for_test(folder.data);
+  return outcome;
 }
 
 static U32List loader_Table_find(Table *self, Bytes path) {

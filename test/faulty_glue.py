@@ -6,6 +6,7 @@ import shutil
 import subprocess
 import sys
 from pathlib import Path
+from subprocess import PIPE
 
 sys.dont_write_bytecode = True
 from tables import SAMPLE, Record, pack
@@ -91,8 +92,40 @@ def check_sandbox():
         assert all(victim.read_text() == "intact" for victim in victims)
 
 
+def check_snapshot():
+    """Changes the file after it's opened, and before the first record is fetched."""
+    table, resume = FOLDER / "pauses", FOLDER / "resume"
+    other = pack([record._replace(path=record.path.upper(), mask=1) for record in SAMPLE])
+
+    def overwrite():
+        with table.open("r+b") as file:
+            file.write(other)
+
+    def replace():
+        (FOLDER / "other").write_bytes(other)
+        (FOLDER / "other").replace(table)
+
+    def truncate():
+        os.truncate(table, 0)
+
+    for change in overwrite, replace, truncate, table.unlink:
+        for arguments in each_command("/opt/relay"):
+            expected = run(os.environ["PROGRAM"], table.name, SAMPLE, arguments)
+            resume.unlink(missing_ok=True)
+            paused = command(FAULTY, table.name, arguments)
+            with subprocess.Popen(paused, stdout=PIPE, stderr=PIPE, text=True) as process:
+                assert process.stderr.readline() == "src/loader: opened\n"
+                change()
+                resume.touch()
+                output, errors = process.communicate()
+
+            got = process.returncode, output, errors
+            assert got == expected, (change.__name__, arguments, got)
+
+
 build()
 FOLDER.mkdir()
 check_without_fault()
 check_bad_answers()
 check_sandbox()
+check_snapshot()
