@@ -49,3 +49,9 @@ expect_refusal "isn't a regular file" --folder tables --table pipe audit
 expect_refusal 'No such file' --folder tables --table missing audit
 expect_refusal 'No such file' --folder missing audit
 expect_refusal 'Not a directory' --folder tables/capabilities.fcap audit
+
+# An answer that was lost mustn't pass for one that was given.
+code=0
+"$PROGRAM" --folder tables show /usr/bin/ping > /dev/full 2> err || code=$?
+test "$code" = 2
+grep -qF 'the output is incomplete' err
