@@ -173,8 +173,7 @@ fn names(mask: u64) -> Text {
   if mask == 0 { return "none" }
   decoded = capabilities.decode(mask)
   words = decoded.map(capability => capability.name())
-  prove decoded.size > 0 by { capabilities.encoding_undoes_decoding(mask) }
-  proof splitting_undoes_joining(words.map(word => word.bytes))
+  prove decoded.size > 0
   prove every capability: Capability {
     decoded.map(other => other.name().bytes).count_of(capability.name().bytes)
       == decoded.count(other => other.bit() == capability.bit())
