@@ -23,4 +23,6 @@
 - A root owner of 0 is an owner like any other, and isn't the same as having none.
 - Paths are compared byte for byte. Nothing is normalized, and the paths aren't looked up on disk.
 - An entry's path and mask never get it rejected, even if they're empty.
+- A record with an unknown version is reported for that alone. Its mask has no known meaning, so no
+  unknown bits are listed for it.
 - A run answers from the table as it was when it was opened.

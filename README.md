@@ -35,31 +35,59 @@ The table is the file NAME in DIR, or capabilities.fcap by default. With the sam
   asked for by those names. They don't get an entry rejected.
 - The exit code is 0 for an answer or a clean audit. It's 1 if the audit lists anything, a path has
   no accepted entry, or no entry grants what was asked. It's 2 for a wrong command line, a table
-  that's damaged or can't be read, or output that was lost.
+  that's damaged or can't be read, or output that was lost. A closed pipe, as with `| head`, gives
+  141, and a fault that's caught in the C module gives 101.
 
 ## What's proved
 
-These hold for whatever records come back from C.
+The proofs start at the parsed command line and at the answers that come back from C, whatever those
+are. They're about the runs that aren't stopped by a check in the next section.
 
-- Each set bit of a mask decodes to exactly one name, whether it's known or not. No two bits share a
-  name, and encoding the names gives back the same mask.
-- A record is accepted exactly when its version and root owner agree, and is accepted unchanged.
-- The entries that a query picks are all accepted ones. `granting` picks exactly those that have the
-  capabilities, and `show` picks all those among the records that C found for the path.
-- The audit's findings are exactly the rejected entries, and the unknown bits of each entry whose
-  version is known.
+- **Names.** Each set bit of a mask decodes to exactly one name, whether it's known or not. No two
+  bits share a name, and encoding the names gives back the same mask. A printed list of names has
+  each set bit's name once, and no other bit's.
+- **Acceptance.** A record is accepted exactly when its version and root owner agree, and is accepted
+  unchanged. Otherwise it's rejected for the true reason. A record that C refuses for its version
+  counts as rejected.
+- **No record is missed.** `audit` and `granting` judge each record from 1 to the count that C
+  gives, and `show` judges each that C finds for each path.
+- **Queries.** `granting` prints exactly the accepted entries that have the capabilities, each once
+  and in the table's order. `show` prints exactly the accepted ones that C found, for each path in the
+  order asked. `show` has a warning for each rejected entry that it skips, and for a path with no
+  accepted one. `granting` has one with the number of rejected entries, if there are any.
+- **The audit** prints exactly the rejected entries, and the unknown bits of each entry whose version
+  is known, each once and in order. Its totals are right.
+- **Lines.** An entry's line has its own path, number, version, owner and names, and a finding's has
+  its own path, number and problem. No path can add a column or a line. A path of printable ASCII
+  with no backslash is printed as it is.
+- **The run** opens one table, by the name that was given. If C refuses it, nothing is printed to
+  standard output. The exit code is 2 exactly when the command line or the table is refused or
+  writing the output fails. Otherwise the output is the answer above and nothing else, each warning
+  is logged, and the code is 0 or 1 by the rule under Running it.
 
 ## What's checked as it runs
 
-- The C side refuses a record with an unknown version, which then counts as rejected. Each record
-  that it does send is checked again on arrival, and an unknown version would stop the program. So
-  would a record other than the one that was asked for.
+- The C side refuses a record with an unknown version. Each record that it does send is checked
+  again on arrival, and an unknown version stops the program before it prints any answer.
+- So does a record or a refusal with another number than was asked for, or a refusal of a known
+  version. So does a lookup that gives another path's record, or gives records twice or out of order.
 - The C module runs in a sandbox. Apart from the system's own programs and libraries, it can read
   only DIR, and it can't write files or use the network.
 
+test/faulty_glue.py builds the command around C code that breaks these rules, and sees it stopped.
+
 ## What's only tested
 
-Nothing about the C code is proved: reading the format, refusing a damaged table, and finding all of
-a path's records. Nor are fetching every record and passing it to the rules above, the reason that's
-given for a rejection, the command line, the printed lines and the exit codes. The built command is
-compared with a separate model on generated tables, on damaged ones and on one with 200,000 entries.
+- **All of the C code:** reading the format, refusing a damaged table whole, counting the records
+  and finding all of a path's. test/sanitized.py compares legacy/fcap.c with a separate reader on
+  about 60,000 sound and damaged tables, under AddressSanitizer and UBSan. The glue in src/loader.c
+  isn't run under those.
+- **That a run answers from the table as it was when it was opened.** test/faulty_glue.py overwrites,
+  replaces, empties and removes the file between the opening and the first query.
+- **The words at each end:** parsing the command line, opening the folder that it names, that the
+  known names are Linux's, the wording of a reason, that an escaped path reads back as the same bytes,
+  and the line that a warning becomes on standard error.
+
+test/model.py compares the built command's output, standard error and exit code with a separate
+model, on generated tables, on damaged ones and on one with 200,000 entries. The scripts in test/
+need python3, and a C compiler that has the two sanitizers.
