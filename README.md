@@ -41,7 +41,8 @@ The table is the file NAME in DIR, or capabilities.fcap by default. With the sam
 ## What's proved
 
 The proofs start at the parsed command line and at the answers that come back from C, whatever those
-are. They're about the runs that aren't stopped by a check in the next section.
+are. They're about the runs that aren't ended early, as by a closed pipe or a check in the next
+section.
 
 - **Names.** Each set bit of a mask decodes to exactly one name, whether it's known or not. No two
   bits share a name, and encoding the names gives back the same mask. A printed list of names has
