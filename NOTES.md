@@ -25,4 +25,5 @@
 - An entry's path and mask never get it rejected, even if they're empty.
 - A record with an unknown version is reported for that alone. Its mask has no known meaning, so no
   unknown bits are listed for it.
-- A run answers from the table as it was when it was opened.
+- A run answers from what the table's file held at one moment, as it was loaded. A file that changes
+  during the loading is refused, but one that's renamed over or removed is still answered from.

@@ -83,8 +83,9 @@ test/faulty_glue.py builds the command around C code that breaks these rules, an
   and finding all of a path's. test/sanitized.py compares legacy/fcap.c with a separate reader on
   about 60,000 sound and damaged tables, under AddressSanitizer and UBSan. The glue in src/loader.c
   isn't run under those.
-- **That a run answers from the table as it was when it was opened.** test/faulty_glue.py overwrites,
-  replaces, empties and removes the file between the opening and the first query.
+- **That a run answers from what the file held at one moment.** The C code reads the file twice, and
+  refuses it if the two readings differ. test/changing.py changes it between the reads, and
+  test/faulty_glue.py overwrites, replaces, empties and removes it before the first query.
 - **The words at each end:** parsing the command line, opening the folder that it names, that the
   known names are Linux's, the wording of a reason, that an escaped path reads back as the same bytes,
   and the line that a warning becomes on standard error.

@@ -13,6 +13,7 @@
 #include <unistd.h>
 
 enum { MAGIC_SIZE = 4, HEADER_SIZE = 8, MIN_RECORD_SIZE = 12, FLAG_ROOT_OWNER = 1 };
+enum { PIECE_SIZE = 16384 }; /* How much of the file is compared at a time. */
 
 struct fcap_table {
   uint8_t *bytes; /* The whole file, which the records' paths point into. */
@@ -131,26 +132,50 @@ static bool build_index(fcap_table *table, fcap_error *error) {
   return true;
 }
 
-/* The file is copied and not mapped, so a later change to it can't undo the checks. */
+static ssize_t read_some(int file, uint8_t *buffer, size_t size) {
+  ssize_t got;
+  do got = read(file, buffer, size);
+  while (got < 0 && errno == EINTR);
+  return got;
+}
+
+/* Reads the file from its start, and checks that it holds the table's bytes and no others. */
+static bool check_unchanged(int file, const fcap_table *table, fcap_error *error) {
+  if (lseek(file, 0, SEEK_SET) < 0) return fail_with_errno(error);
+
+  cursor rest = {.next = table->bytes, .left = table->size};
+  uint8_t piece[PIECE_SIZE];
+  ssize_t got;
+  while ((got = read_some(file, piece, sizeof piece)) > 0) {
+    const uint8_t *expected = take_bytes(&rest, (size_t)got);
+    if (!expected || memcmp(piece, expected, (size_t)got) != 0) break;
+  }
+
+  if (got < 0) return fail_with_errno(error);
+  if (got > 0 || rest.left > 0) return fail(error, "it changed while it was being read");
+  return true;
+}
+
+/* The file is copied and not mapped, so a later change to it can't undo the checks. A copy that's
+ * made during a write could join parts of two tables, so it's compared with a second reading. The
+ * file's times wouldn't show that, since a write sets them before it copies its bytes. */
 static bool read_whole(int file, fcap_table *table, fcap_error *error) {
   struct stat status;
   if (fstat(file, &status) != 0) return fail_with_errno(error);
   if (!S_ISREG(status.st_mode)) return fail(error, "it isn't a regular file");
   if ((uintmax_t)status.st_size >= SIZE_MAX) return fail(error, "it's too large for this machine");
 
-  /* The spare byte shows whether the file has grown. */
-  size_t expected = (size_t)status.st_size, room = expected + 1;
-  table->bytes = malloc(room);
-  if (!table->bytes) return fail_with_errno(error);
-  while (table->size < room) {
-    ssize_t got = read(file, table->bytes + table->size, room - table->size);
+  size_t size = (size_t)status.st_size;
+  table->bytes = malloc(size);
+  if (!table->bytes && size > 0) return fail_with_errno(error);
+  while (table->size < size) {
+    ssize_t got = read_some(file, table->bytes + table->size, size - table->size);
+    if (got < 0) return fail_with_errno(error);
     if (got == 0) break;
-    if (got > 0) table->size += (size_t)got;
-    else if (errno != EINTR) return fail_with_errno(error);
+    table->size += (size_t)got;
   }
 
-  if (table->size != expected) return fail(error, "its size changed while it was being read");
-  return true;
+  return check_unchanged(file, table, error);
 }
 
 static bool read_file(const char *folder, const char *name, fcap_table *table, fcap_error *error) {

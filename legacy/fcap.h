@@ -41,8 +41,8 @@ typedef struct {
   char message[128];
 } fcap_error;
 
-/* Loads the file `name` in `folder`. Returns NULL and fills in `error` if it can't be read, or if
- * any part of it is damaged. */
+/* Loads the file `name` in `folder`. Returns NULL and fills in `error` if it can't be read, if it
+ * changes while it's being read, or if any part of its layout is damaged. */
 fcap_table *fcap_open(const char *folder, const char *name, fcap_error *error);
 
 void fcap_close(fcap_table *table);
