@@ -80,3 +80,8 @@ test "a path with no accepted entry is reported, and the others are still answer
     stderr,
   })
 }
+
+test "a warning writes a path as an answer would" with scenarios {
+  stderr = `capbridge: {"a: no accepted entry` + "\n"
+  expect_run(`show '{"a'`, CommandResult { exit_code: 1, stderr })
+}

@@ -55,3 +55,12 @@ code=0
 "$PROGRAM" --folder tables show /usr/bin/ping > /dev/full 2> err || code=$?
 test "$code" = 2
 grep -qF 'the output is incomplete' err
+
+# Nor must one whose warning was lost, since only that says that entries were left out.
+code=0
+"$PROGRAM" --folder tables granting cap_net_raw > out 2> /dev/full || code=$?
+test "$code" = 2
+test "$(wc -l < out)" = 2
+
+# With no warning to give, nothing is lost.
+"$PROGRAM" --folder tables show /usr/bin/ping > out 2> /dev/full
