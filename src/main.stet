@@ -5,6 +5,7 @@ import cli
 import grants
 import io
 import system
+import unix { Stderr }
 import ./capabilities { Capability }
 import ./entries { Verdict }
 import ./loader { Table }
@@ -102,6 +103,9 @@ fn warn_all(messages: [Text]) {
   for message in messages { warn(message) }
 }
 
+// All that has been sent to standard error so far, apart from the log.
+spec fn warned() -> [u8] { Stderr.write.calls.flat_map(call => call.args.bytes) }
+
 fn main() -> u8 {
   // There's only one table in a run, and it's the one that was named.
   claim Table.open.calls.size <= 1
@@ -124,6 +128,13 @@ fn main() -> u8 {
       io.printed() == report.answer.bytes
         and warn_all(report.warnings) called
         and result == if report.is_success { 0 } else { 1 }
+    }
+  }
+
+  // A run that passes for an answer has delivered each of its warnings, word for word.
+  claim if result != 2 {
+    Stderr.write never returned :failed(_) and any run returned report {
+      warned() == report.warnings.flat_map(warning => "capbridge: {warning}\n".bytes)
     }
   }
 
