@@ -35,8 +35,9 @@ The table is the file NAME in DIR, or capabilities.fcap by default. With the sam
   asked for by those names. They don't get an entry rejected.
 - The exit code is 0 for an answer or a clean audit. It's 1 if the audit lists anything, a path has
   no accepted entry, or no entry grants what was asked. It's 2 for a wrong command line, a table
-  that's damaged or can't be read, or output that was lost. A closed pipe, as with `| head`, gives
-  141, and a fault that's caught in the C module gives 101.
+  that's damaged or can't be read, or an answer or a warning that couldn't be written. If a pipe
+  closes during the answer, as with `| head`, it's 141, and no warnings are given. A fault that's
+  caught in the C module gives 101.
 
 ## What's proved
 
@@ -63,8 +64,9 @@ section.
   with no backslash is printed as it is.
 - **The run** opens one table, by the name that was given. If C refuses it, nothing is printed to
   standard output. The exit code is 2 exactly when the command line or the table is refused or
-  writing the output fails. Otherwise the output is the answer above and nothing else, each warning
-  is logged, and the code is 0 or 1 by the rule under Running it.
+  writing the answer or a warning fails. Otherwise the output is the answer above and nothing else,
+  each warning is written word for word on a line of its own, and the code is 0 or 1 by the rule
+  under Running it.
 
 ## What's checked as it runs
 
@@ -87,8 +89,8 @@ test/faulty_glue.py builds the command around C code that breaks these rules, an
   refuses it if the two readings differ. test/changing.py changes it between the reads, and
   test/faulty_glue.py overwrites, replaces, empties and removes it before the first query.
 - **The words at each end:** parsing the command line, opening the folder that it names, that the
-  known names are Linux's, the wording of a reason, that an escaped path reads back as the same bytes,
-  and the line that a warning becomes on standard error.
+  known names are Linux's, the wording of a reason or an error, and that an escaped path reads back
+  as the same bytes.
 
 test/model.py compares the built command's output, standard error and exit code with a separate
 model, on generated tables, on damaged ones and on one with 200,000 entries. The scripts in test/

@@ -58,6 +58,7 @@ fn show(table: Table, paths: [Text]) -> Report {
   claim result.answer.bytes
     == lookups().flat_map(verdicts => reports.entry_lines(queries.accepted_in(verdicts)))
   claim result.warnings == warnings_for(paths, lookups())
+  claim reports.are_single_lines(result.warnings)
   claim result.is_success == every entries.read_path returned verdicts {
     verdicts.any(verdict => verdict is :accepted(_))
   }
@@ -66,6 +67,7 @@ fn show(table: Table, paths: [Text]) -> Report {
   for done, argument in paths {
     invariant entries.read_path.calls.size == done
     invariant report.warnings == warnings_for(paths, lookups())
+    invariant reports.are_single_lines(report.warnings)
 
     path = system.raw_name_bytes(argument)
     report.show(path, entries.read_path(table, path))
@@ -75,6 +77,7 @@ fn show(table: Table, paths: [Text]) -> Report {
 }
 
 fn run(table: Table, command: Command) -> Report {
+  claim reports.are_single_lines(result.warnings)
   claim match command {
     :show(paths) => any show(_, asked) returned report { asked == paths and result == report }
     :granting(wanted) => any entries.read_all returned verdicts {
@@ -90,21 +93,29 @@ fn run(table: Table, command: Command) -> Report {
   }
 }
 
-fn warn(message: Str) {
-  claim Log.line.calls.size == 1
-
-  Log.line("capbridge: {system.unquoted_line(message)}")
-}
-
-fn warn_all(messages: [Text]) {
-  claim warn.calls.size == messages.size
-  claim before warn(message) { messages.get(warn.calls.size) == message }
-
-  for message in messages { warn(message) }
-}
-
 // All that has been sent to standard error so far, apart from the log.
 spec fn warned() -> [u8] { Stderr.write.calls.flat_map(call => call.args.bytes) }
+
+spec fn warning_lines(warnings: [Text]) -> [u8] {
+  warnings.flat_map(warning => "capbridge: {warning}\n".bytes)
+}
+
+// Warnings are part of the answer, so they don't go through the log, which hides a failed write.
+fn warn(warnings: [Text]) {
+  proved require reports.are_single_lines(warnings)  // Nothing here escapes them.
+  claim fails == Stderr.write returned :failed(_)
+  claim if succeeds { warned() == warning_lines(warnings) }
+
+  for warning in warnings {
+    if Stderr.write("capbridge: {warning}\n") is :failed(reason) {
+      fail io.error("standard error", reason)
+    }
+  }
+}
+
+fn report_trouble(message: Str) -> u8 {
+  io.report(exit_trouble, "capbridge: {system.unquoted_line(message)}")
+}
 
 fn main() -> u8 {
   // There's only one table in a run, and it's the one that was named.
@@ -120,37 +131,34 @@ fn main() -> u8 {
   // A table that's refused gets no answer.
   claim if Table.open failed _ { result == 2 and io.printed() == [] }
 
-  // Unless there's trouble, the report is printed whole, with its warnings, and sets the exit code.
+  // Unless there's trouble, the report is printed whole, with each of its warnings word for word,
+  // and sets the exit code.
   claim (result == 2)
-    == (cli.read<Options> failed _ or Table.open failed _ or io.with_stdout failed _)
+    == (cli.read<Options> failed _
+      or Table.open failed _
+      or io.with_stdout failed _
+      or Stderr.write returned :failed(_))
   claim if result != 2 {
     any run returned report {
       io.printed() == report.answer.bytes
-        and warn_all(report.warnings) called
+        and warned() == warning_lines(report.warnings)
         and result == if report.is_success { 0 } else { 1 }
-    }
-  }
-
-  // A run that passes for an answer has delivered each of its warnings, word for word.
-  claim if result != 2 {
-    Stderr.write never returned :failed(_) and any run returned report {
-      warned() == report.warnings.flat_map(warning => "capbridge: {warning}\n".bytes)
     }
   }
 
   options = cli.read<Options>("capbridge") catch e { return cli.report(e) }
   folder = grants.readable(options.folder.path())
   table = Table.open(folder, options.table) catch e {
-    warn("can't load {options.folder.text()}/{options.table}: {e.message}")
-    return exit_trouble
+    return report_trouble("can't load {options.folder.text()}/{options.table}: {e.message}")
   }
 
   report = run(table, options.command)
-  io.with_stdout(add => add(report.answer)) catch e {
-    warn("the output is incomplete: {e}")
-    return exit_trouble
+  {
+    io.with_stdout(add => add(report.answer))
+    warn(report.warnings)
+  } catch e {
+    return report_trouble("the output is incomplete: {e}")
   }
 
-  warn_all(report.warnings)
   if report.is_success { 0 } else { exit_negative }
 }

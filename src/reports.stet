@@ -27,10 +27,15 @@ pub spec fn path_warnings(path: [u8], verdicts: [Verdict]) -> [[u8]] {
   }
 }
 
+pub spec fn are_single_lines(warnings: [Text]) -> Bool {
+  every warning in warnings { is_one_column(warning) }
+}
+
 // Adds the answer for one path, given the verdicts on its records.
 pub fn Report.show(edit self, path: [u8], verdicts: [Verdict]) {
   claim @answer.bytes == (old @answer).bytes + entry_lines(queries.accepted_in(verdicts))
   claim @warnings == old @warnings + path_warnings(path, verdicts)
+  claim if are_single_lines(old @warnings) { are_single_lines(@warnings) }
   claim @is_success == (old @is_success and verdicts.any(verdict => verdict is :accepted(_)))
 
   found = queries.accepted(verdicts)
@@ -56,6 +61,7 @@ pub fn granting(verdicts: [Verdict], wanted: [Capability]) -> Report {
   spec matching = queries.accepted_in(verdicts).filter(entry => queries.grants_all(entry, wanted))
   claim result.answer.bytes == entry_lines(matching)
   claim result.is_success == (matching.size > 0)
+  claim are_single_lines(result.warnings)
   claim result.warnings == match rejected_count(verdicts) {
     0 => []
     1 => ["skipped 1 rejected entry, which the audit lists"]
