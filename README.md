@@ -60,8 +60,9 @@ section.
 - **The audit** prints exactly the rejected entries, and the unknown bits of each entry whose version
   is known, each once and in order. Its totals are right.
 - **Lines.** An entry's line has its own path, number, version, owner and names, and a finding's has
-  its own path, number and problem. No path can add a column or a line. A path of printable ASCII
-  with no backslash is printed as it is.
+  its own path, number and problem. No path can add a column or a line, or print a control
+  character or a direction mark. A path of printable ASCII with no backslash is printed as it is.
+  That any other path can be told from how it's printed is only tested.
 - **The run** opens one table, by the name that was given. If C refuses it, nothing is printed to
   standard output. The exit code is 2 exactly when the command line or the table is refused or
   writing the answer or a warning fails. Otherwise the output is the answer above and nothing else,

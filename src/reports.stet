@@ -194,6 +194,7 @@ fn names(mask: u64) -> Text {
 // or control the terminal, and so that two paths are never written the same way.
 pub fn printable(path: [u8]) -> Text {
   claim is_one_column(result)
+  claim every char in result.chars { not char.is_unsafe_to_print() }
   claim if path.all(byte => ' ' <= byte <= '~' and byte != '\\') { result.bytes == path }
 
   var text = "", at = 0
