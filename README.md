@@ -12,7 +12,9 @@ The old C module in legacy/ loads the table and keeps it open, and the command q
     tmp/main --folder DIR [--table NAME] granting CAPABILITY...   the entries that grant all of these
     tmp/main --folder DIR [--table NAME] audit                    the entries that need attention
 
-The table is the file NAME in DIR, or capabilities.fcap by default. With the sample table:
+The table is the file NAME in DIR, or capabilities.fcap by default. Give it a folder of its own. The
+sandbox refuses a DIR that is /, has your home folder below it, is in /dev, /proc or /sys, or is
+typed with a line break. With the sample table:
 
     $ tmp/main --folder testdata/tables show /usr/bin/ping
     /usr/bin/ping	entry 1	version 1	cap_net_raw
@@ -30,7 +32,8 @@ The table is the file NAME in DIR, or capabilities.fcap by default. With the sam
     6 entries: 3 accepted, 3 rejected
 
 - Columns are separated by tabs. In a path, a backslash, a control character or a byte that isn't
-  UTF-8 is written as `\xNN`. Warnings go to standard error.
+  UTF-8 is written as `\xNN`, but `show` takes the real bytes. Warnings go to standard error.
+- The format has no checksum, so damage is only noticed if it breaks the layout.
 - Bits 0 to 40 have Linux's names. The rest are `unknown_bit_41` to `unknown_bit_63`, and can be
   asked for by those names. They don't get an entry rejected.
 - The exit code is 0 for an answer or a clean audit. It's 1 if the audit lists anything, a path has
@@ -75,14 +78,14 @@ section.
   again on arrival, and an unknown version stops the program before it prints any answer.
 - So does a record or a refusal with another number than was asked for, or a refusal of a known
   version. So does a lookup that gives another path's record, or gives records twice or out of order.
-- The C module runs in a sandbox. Apart from the system's own programs and libraries, it can read
-  only DIR, and it can't write files or use the network.
+- The C module runs in a sandbox. It can read only what's below DIR, and the system's own programs
+  and libraries, which take in all of /usr. It can't write files or use the network.
 
 test/faulty_glue.py builds the command around C code that breaks these rules, and sees it stopped.
 
 ## What's only tested
 
-- **All of the C code:** reading the format, refusing a damaged table whole, counting the records
+- **All of the C code:** reading the format, refusing a damaged layout whole, counting the records
   and finding all of a path's. test/sanitized.py compares legacy/fcap.c with a separate reader on
   about 60,000 sound and damaged tables, under AddressSanitizer and UBSan. The glue in src/loader.c
   isn't run under those.
