@@ -23,6 +23,7 @@ type Command =
   | show(paths: Paths)                    // print the capabilities of each path
   | granting(capabilities: Capabilities)  // list the entries that grant all of these
   | audit                                 // list the entries that are rejected or have unknown bits
+  | plan                                  // print a bash script of setcap commands
 
 type Paths = List<Text> where it.size > 0
 type Capabilities = List<Capability> where it.size > 0
@@ -33,7 +34,7 @@ Options is cli.Cli {
   folder as "-d --folder DIR", table as "-t --table NAME", command as "COMMAND"
 }
 
-const exit_negative: u8 = 1  // The audit found something, or a query found nothing.
+const exit_negative: u8 = 1  // A query found nothing, or something needs attention.
 const exit_trouble: u8 = 2
 
 // The verdicts that each lookup of a path has given so far.
@@ -84,12 +85,14 @@ fn run(table: Table, command: Command) -> Report {
       result == reports.granting(verdicts, wanted)
     }
     :audit => any entries.read_all returned verdicts { result == reports.audit_table(verdicts) }
+    :plan => any entries.read_all returned verdicts { result == reports.plan_move(verdicts) }
   }
 
   match command {
     :show(paths) => show(table, paths)
     :granting(wanted) => reports.granting(entries.read_all(table), wanted)
     :audit => reports.audit_table(entries.read_all(table))
+    :plan => reports.plan_move(entries.read_all(table))
   }
 }
 

@@ -85,3 +85,28 @@ test "a warning writes a path as an answer would" with scenarios {
   stderr = `capbridge: {"a: no accepted entry` + "\n"
   expect_run(`show '{"a'`, CommandResult { exit_code: 1, stderr })
 }
+
+test "the plan sets what's clear, holds what isn't, and warns of what's rejected" with scenarios {
+  stdout = """
+    #!/bin/bash
+    set -e
+    setcap cap_net_raw=ep '/usr/bin/ping' # entry 1
+    setcap cap_net_admin,cap_net_raw=ep '/usr/bin/dumpcap' # entry 2
+    # held '/opt/relay' (entry 5): has unknown bits: unknown_bit_47
+    # 2 set, 0 empty, 1 held, 3 skipped
+
+    """
+  stderr = """
+    capbridge: /opt/backup: skipped entry 3: version 1 must carry no root owner, but it has 1000
+    capbridge: /opt/relay: skipped entry 4: version 2 must carry a root owner, but it has none
+    capbridge: /opt/next: skipped entry 6: version 3 is unknown
+
+    """
+  expect_run("plan", CommandResult { exit_code: 1, stdout, stderr })
+}
+
+test "an empty table has a plan that does nothing" with scenarios {
+  expect_run("--table empty.fcap plan", CommandResult {
+    stdout: "#!/bin/bash\nset -e\n# 0 set, 0 empty, 0 held, 0 skipped\n",
+  })
+}

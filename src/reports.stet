@@ -1,10 +1,12 @@
-// Words what each command prints. Columns are separated by tabs.
+// Words what each command prints. Except in a plan, columns are separated by tabs.
 
 part proofs/reports
 
 import ./audit { Finding }
+import ./bash
 import ./capabilities { Capability }
-import ./entries { Entry, Reason, Verdict }
+import ./entries { Entry, Reason, Rejection, Verdict }
+import ./plan { Hold, Step }
 import ./queries
 
 // `answer` is for standard output, and `warnings` are for standard error.
@@ -42,15 +44,17 @@ pub fn Report.show(edit self, path: [u8], verdicts: [Verdict]) {
   for entry in found { @answer.add(entry_line(entry)) }
   for verdict in verdicts {
     :rejected(rejection) = verdict else continue
-    @warnings.push(
-      "{printable(path)}: skipped entry {rejection.number}: {explain(rejection.reason)}"
-    )
+    @warnings.push(skipped_warning(path, rejection))
   }
 
   if found.is_empty() {
     @warnings.push("{printable(path)}: no accepted entry")
     @is_success = false
   }
+}
+
+fn skipped_warning(path: [u8], rejection: Rejection) -> Text {
+  "{printable(path)}: skipped entry {rejection.number}: {explain(rejection.reason)}"
 }
 
 pub spec fn rejected_count(verdicts: [Verdict]) -> Int {
@@ -105,6 +109,53 @@ pub fn audit_table(verdicts: [Verdict]) -> Report {
   total = verdicts.size
   answer.add("{total} {entry_noun(total)}: {total - rejected} accepted, {rejected} rejected\n")
   Report { answer, is_success: findings.is_empty() }
+}
+
+// The answer is a bash script.
+pub fn plan_move(verdicts: [Verdict]) -> Report {
+  claim are_single_lines(result.warnings)
+
+  steps = plan.steps(queries.accepted(verdicts))
+  var answer = "#!/bin/bash\nset -e\n"
+  for step in steps { answer.add(step_line(step)) }
+
+  set = steps.count(step => step.action is :set(_))
+  empty = steps.count(step => step.action is :empty)
+  held = steps.count(step => step.action is :held(_))
+  skipped = verdicts.count(verdict => verdict is :rejected(_))
+  answer.add("# {set} set, {empty} empty, {held} held, {skipped} skipped\n")
+
+  var warnings = List<Text>()
+  for verdict in verdicts {
+    :rejected(rejection) = verdict else continue
+    warnings.push(skipped_warning(rejection.path, rejection))
+  }
+
+  is_success = held == 0 and warnings.is_empty()
+  Report { answer, warnings, is_success }
+}
+
+fn step_line(step: Step) -> Text {
+  path = bash.quote(step.path)
+  numbers = step.numbers.map(number => "{number}").join(",")
+  source = "{entry_noun(step.numbers.size)} {numbers}"
+  match step.action {
+    :set(grant) => {
+      // setcap refuses an owner of 0.
+      owner = if grant.root_owner is some(id) and id > 0 { "-n {id} " } else { "" }
+      "setcap {owner}{names(grant.mask)}=ep {path} # {source}\n"
+    }
+    :empty => "# empty {path} ({source})\n"
+    :held(holds) => "# held {path} ({source}): {holds.map(explain_hold).join("; ")}\n"
+  }
+}
+
+fn explain_hold(hold: Hold) -> Text {
+  match hold {
+    :entries_disagree => "entries disagree"
+    :unknown_bits(bits) => "has unknown bits: {names(bits)}"
+    :path_not_plain => "path isn't plain"
+  }
 }
 
 fn entry_noun(count: Int) -> Str {

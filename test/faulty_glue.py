@@ -41,7 +41,7 @@ def run(program, table, records, arguments):
 
 
 def each_command(path):
-    return [["audit"], ["granting", "cap_net_raw"], ["show", "/usr/bin/ping", path]]
+    return [["audit"], ["granting", "cap_net_raw"], ["show", "/usr/bin/ping", path], ["plan"]]
 
 
 def expect_stop(fault, records, arguments, cause):

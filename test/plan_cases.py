@@ -1,0 +1,122 @@
+#!/usr/bin/env python3
+"""Runs `plan` on the owner's examples."""
+
+import os
+import subprocess
+import sys
+from pathlib import Path
+
+sys.dont_write_bytecode = True
+from tables import NET_ADMIN, NET_BIND_SERVICE, NET_RAW, SYS_ADMIN, Record, pack
+
+CHOWN, DAC_READ_SEARCH, KILL, CHECKPOINT_RESTORE = 1 << 0, 1 << 2, 1 << 5, 1 << 40
+
+
+def run(records, paths):
+    Path("capabilities.fcap").write_bytes(pack(records))
+    command = [os.environ["PROGRAM"], "--folder", ".", "plan", *paths]
+    ended = subprocess.run(command, capture_output=True, text=True)
+    return ended.returncode, ended.stdout, ended.stderr
+
+
+def expect(records, code, lines, warnings=(), paths=()):
+    script = "".join(f"{line}\n" for line in ["#!/bin/bash", "set -e", *lines])
+    got = run(records, paths)
+    assert got == (code, script, "".join(f"capbridge: {line}\n" for line in warnings)), got
+
+
+def check_commands():
+    records = [
+        Record(b"/usr/bin/ping", 1, None, NET_RAW),
+        Record(b"/opt/relay", 2, 100, NET_ADMIN | NET_RAW),
+        Record(b"/opt/idle", 1, None, 0),
+        Record(b"/usr/bin/dumpcap", 2, 0, CHOWN | NET_RAW | CHECKPOINT_RESTORE),
+        Record(b"/opt/relay", 2, 100, NET_ADMIN | NET_RAW),
+    ]
+    expect(records, 0, [
+        "setcap cap_net_raw=ep '/usr/bin/ping' # entry 1",
+        "setcap -n 100 cap_net_admin,cap_net_raw=ep '/opt/relay' # entries 2,5",
+        "# empty '/opt/idle' (entry 3)",
+        "setcap cap_chown,cap_net_raw,cap_checkpoint_restore=ep '/usr/bin/dumpcap' # entry 4",
+        "# 3 set, 1 empty, 0 held, 0 skipped",
+    ])
+    expect([], 0, ["# 0 set, 0 empty, 0 held, 0 skipped"])
+
+
+def check_held_paths():
+    records = [
+        Record(b"/a", 1, None, KILL),
+        Record(b"/b", 1, None, KILL),
+        Record(b"/a", 1, None, KILL | CHOWN),
+        Record(b"/b", 2, 0, KILL),
+        Record(b"/c", 1, None, NET_RAW | 1 << 41),
+        Record(b"/d/../e", 1, None, 1 << 44 | 1 << 62),
+        Record(b"/d/../e", 1, None, 1 << 41 | 1 << 44),
+        Record(b"/bin//ping", 1, None, SYS_ADMIN),
+        Record(b"/bin/ping", 1, None, NET_RAW),
+        Record(b"-r", 1, None, KILL),
+        Record(b"", 1, None, 0),
+        Record(b"/f/", 1, None, KILL),
+        Record(b"/g/...", 2, 65536, KILL),
+    ]
+    expect(records, 1, [
+        "# held '/a' (entries 1,3): entries disagree",
+        "# held '/b' (entries 2,4): entries disagree",
+        "# held '/c' (entry 5): has unknown bits: unknown_bit_41",
+        "# held '/d/../e' (entries 6,7): entries disagree; "
+        "has unknown bits: unknown_bit_41,unknown_bit_44,unknown_bit_62; path isn't plain",
+        "# held '/bin//ping' (entry 8): path isn't plain",
+        "setcap cap_net_raw=ep '/bin/ping' # entry 9",
+        "# held '-r' (entry 10): path isn't plain",
+        "# held '' (entry 11): path isn't plain",
+        "# held '/f/' (entry 12): path isn't plain",
+        "setcap -n 65536 cap_kill=ep '/g/...' # entry 13",
+        "# 2 set, 0 empty, 8 held, 0 skipped",
+    ])
+
+
+def check_rejected_entries():
+    records = [
+        Record(b"/opt/relay", 2, None, SYS_ADMIN | 1 << 41),
+        Record(b"/opt/backup", 1, 100, DAC_READ_SEARCH),
+        Record(b"/usr/bin/ping", 1, None, NET_RAW),
+        Record(b"/opt/relay", 1, None, NET_BIND_SERVICE),
+        Record(b"/usr/bin/ping", 3, None, SYS_ADMIN),
+    ]
+    expect(records, 1, [
+        "setcap cap_net_raw=ep '/usr/bin/ping' # entry 3",
+        "setcap cap_net_bind_service=ep '/opt/relay' # entry 4",
+        "# 2 set, 0 empty, 0 held, 3 skipped",
+    ], [
+        "/opt/relay: skipped entry 1: version 2 must carry a root owner, but it has none",
+        "/opt/backup: skipped entry 2: version 1 must carry no root owner, but it has 100",
+        "/usr/bin/ping: skipped entry 5: version 3 is unknown",
+    ])
+
+
+def check_quoting():
+    records = [
+        Record(b"/opt/my app/$(id);*", 1, None, KILL),
+        Record(b"/opt/it's", 1, None, KILL),
+        Record(b"/opt/a\necho hi", 1, None, KILL),
+        Record(b"/opt/a\\x41", 1, None, KILL),
+        Record("/opt/café".encode(), 1, None, KILL),
+        Record(b"/opt/b\necho hi", 1, None, 0),
+        Record(b"/opt/c\0d", 1, None, KILL),
+    ]
+    expect(records, 1, [
+        r"setcap cap_kill=ep '/opt/my app/$(id);*' # entry 1",
+        r"setcap cap_kill=ep $'/opt/it\x27s' # entry 2",
+        r"setcap cap_kill=ep $'/opt/a\x0aecho hi' # entry 3",
+        r"setcap cap_kill=ep $'/opt/a\x5cx41' # entry 4",
+        r"setcap cap_kill=ep $'/opt/caf\xc3\xa9' # entry 5",
+        r"# empty $'/opt/b\x0aecho hi' (entry 6)",
+        r"# held $'/opt/c\x00d' (entry 7): path isn't plain",
+        r"# 5 set, 1 empty, 1 held, 0 skipped",
+    ])
+
+
+check_commands()
+check_held_paths()
+check_rejected_entries()
+check_quoting()
