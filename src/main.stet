@@ -11,6 +11,7 @@ import ./entries { Verdict }
 import ./loader { Table }
 import ./queries
 import ./reports { Report }
+import ./stages { Stage }
 
 // Tells what each path was allowed to do, from a packed file-capability table.
 data Options {
@@ -23,7 +24,7 @@ type Command =
   | show(paths: Paths)                    // print the capabilities of each path
   | granting(capabilities: Capabilities)  // list the entries that grant all of these
   | audit                                 // list the entries that are rejected or have unknown bits
-  | plan                                  // print a bash script of setcap commands
+  | plan(paths: List<Stage>)              // print a setcap script for these paths, or for all
 
 type Paths = List<Text> where it.size > 0
 type Capabilities = List<Capability> where it.size > 0
@@ -85,14 +86,16 @@ fn run(table: Table, command: Command) -> Report {
       result == reports.granting(verdicts, wanted)
     }
     :audit => any entries.read_all returned verdicts { result == reports.audit_table(verdicts) }
-    :plan => any entries.read_all returned verdicts { result == reports.plan_move(verdicts) }
+    :plan(asked) => any entries.read_all returned verdicts {
+      result == reports.plan_move(verdicts, asked)
+    }
   }
 
   match command {
     :show(paths) => show(table, paths)
     :granting(wanted) => reports.granting(entries.read_all(table), wanted)
     :audit => reports.audit_table(entries.read_all(table))
-    :plan => reports.plan_move(entries.read_all(table))
+    :plan(asked) => reports.plan_move(entries.read_all(table), asked)
   }
 }
 

@@ -110,3 +110,25 @@ test "an empty table has a plan that does nothing" with scenarios {
     stdout: "#!/bin/bash\nset -e\n# 0 set, 0 empty, 0 held, 0 skipped\n",
   })
 }
+
+test "stages with no accepted entry are warned of last, as they were typed" with scenarios {
+  stdout = """
+    #!/bin/bash
+    set -e
+    setcap cap_net_raw=ep '/usr/bin/ping' # entry 1
+    # 1 set, 0 empty, 0 held, 1 skipped
+
+    """
+  stderr = """
+    capbridge: /opt/next: skipped entry 6: version 3 is unknown
+    capbridge: /srv/: no accepted entry
+    capbridge: /opt/next: no accepted entry
+    capbridge: /srv/: no accepted entry
+
+    """
+  expect_run("plan /srv/ /usr/bin/ping /opt/next /srv/", CommandResult {
+    exit_code: 1,
+    stdout,
+    stderr,
+  })
+}

@@ -2,12 +2,14 @@
 
 part proofs/reports
 
+import system
 import ./audit { Finding }
 import ./bash
 import ./capabilities { Capability }
 import ./entries { Entry, Reason, Rejection, Verdict }
 import ./plan { Hold, Step }
 import ./queries
+import ./stages { Stage }
 
 // `answer` is for standard output, and `warnings` are for standard error.
 pub data Report { answer: Text = "", warnings: List<Text> = [], is_success: Bool = true }
@@ -48,7 +50,7 @@ pub fn Report.show(edit self, path: [u8], verdicts: [Verdict]) {
   }
 
   if found.is_empty() {
-    @warnings.push("{printable(path)}: no accepted entry")
+    @warnings.push(unmatched_warning(path))
     @is_success = false
   }
 }
@@ -56,6 +58,8 @@ pub fn Report.show(edit self, path: [u8], verdicts: [Verdict]) {
 fn skipped_warning(path: [u8], rejection: Rejection) -> Text {
   "{printable(path)}: skipped entry {rejection.number}: {explain(rejection.reason)}"
 }
+
+fn unmatched_warning(path: [u8]) -> Text { "{printable(path)}: no accepted entry" }
 
 pub spec fn rejected_count(verdicts: [Verdict]) -> Int {
   verdicts.count(verdict => verdict is :rejected(_))
@@ -112,23 +116,29 @@ pub fn audit_table(verdicts: [Verdict]) -> Report {
 }
 
 // The answer is a bash script.
-pub fn plan_move(verdicts: [Verdict]) -> Report {
+pub fn plan_move(verdicts: [Verdict], asked: [Stage]) -> Report {
   claim are_single_lines(result.warnings)
 
-  steps = plan.steps(queries.accepted(verdicts))
+  covered = stages.covered(verdicts, asked)
+  accepted = queries.accepted(covered)
+  steps = plan.steps(accepted)
   var answer = "#!/bin/bash\nset -e\n"
   for step in steps { answer.add(step_line(step)) }
 
   set = steps.count(step => step.action is :set(_))
   empty = steps.count(step => step.action is :empty)
   held = steps.count(step => step.action is :held(_))
-  skipped = verdicts.count(verdict => verdict is :rejected(_))
+  skipped = covered.count(verdict => verdict is :rejected(_))
   answer.add("# {set} set, {empty} empty, {held} held, {skipped} skipped\n")
 
   var warnings = List<Text>()
-  for verdict in verdicts {
+  for verdict in covered {
     :rejected(rejection) = verdict else continue
     warnings.push(skipped_warning(rejection.path, rejection))
+  }
+
+  for stage in stages.unmatched(accepted, asked) {
+    warnings.push(unmatched_warning(system.raw_name_bytes(stage)))
   }
 
   is_success = held == 0 and warnings.is_empty()

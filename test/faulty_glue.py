@@ -86,7 +86,8 @@ def check_sandbox():
 
     # Naming the other file on the command line mustn't open it to the C module either.
     named = [Record(os.fsencode(victims[1].resolve()), 1, None, 2**13)]
-    for arguments in ["audit"], ["granting", "cap_net_raw"], ["show", named[0].path]:
+    path = named[0].path
+    for arguments in ["audit"], ["granting", "cap_net_raw"], ["show", path], ["plan", path]:
         code, _, errors = run(FAULTY, "trespasses", named, arguments)
         assert (code, errors) == (0, expected), (arguments, code, errors)
         assert all(victim.read_text() == "intact" for victim in victims)

@@ -9,7 +9,7 @@ from pathlib import Path
 sys.dont_write_bytecode = True
 from tables import NET_ADMIN, NET_BIND_SERVICE, NET_RAW, SYS_ADMIN, Record, pack
 
-CHOWN, DAC_READ_SEARCH, KILL, CHECKPOINT_RESTORE = 1 << 0, 1 << 2, 1 << 5, 1 << 40
+CHOWN, DAC_READ_SEARCH, KILL, SETGID, CHECKPOINT_RESTORE = 1 << 0, 1 << 2, 1 << 5, 1 << 6, 1 << 40
 
 
 def run(records, paths):
@@ -116,7 +116,34 @@ def check_quoting():
     ])
 
 
+def check_stages():
+    records = [
+        Record(b"/srv/web", 1, None, NET_BIND_SERVICE),
+        Record(b"/opt/mail/bin/send", 1, None, SETGID),
+        Record(b"/opt/mailer", 1, None, 1 << 41),
+        Record(b"/opt/old/tool", 2, None, KILL),
+        Record(b"/opt/mail/bin/queue", 2, 100, CHOWN),
+    ]
+    expect(records, 0, [
+        "setcap cap_net_bind_service=ep '/srv/web' # entry 1",
+        "setcap cap_setgid=ep '/opt/mail/bin/send' # entry 2",
+        "setcap -n 100 cap_chown=ep '/opt/mail/bin/queue' # entry 5",
+        "# 3 set, 0 empty, 0 held, 0 skipped",
+    ], paths=["/opt/mail/", "/srv/web", "/opt/mail/bin"])
+
+    expect(records, 1, [
+        "setcap cap_net_bind_service=ep '/srv/web' # entry 1",
+        "# 1 set, 0 empty, 0 held, 1 skipped",
+    ], [
+        "/opt/old/tool: skipped entry 4: version 2 must carry a root owner, but it has none",
+        "/opt/old: no accepted entry",
+    ], paths=["/srv", "/opt/old"])
+
+    assert run(records, ["/srv", "opt/mail"])[:2] == (2, "")
+
+
 check_commands()
 check_held_paths()
 check_rejected_entries()
 check_quoting()
+check_stages()
