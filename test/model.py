@@ -3,6 +3,7 @@
 
 import os
 import random
+import re
 import subprocess
 import sys
 from pathlib import Path
@@ -18,6 +19,7 @@ wake_alarm block_suspend audit_read perfmon bpf checkpoint_restore""".split()
 NAMES = [f"cap_{name}" for name in KNOWN] + [f"unknown_bit_{bit}" for bit in range(41, 64)]
 
 PATHS = [b"", b"/a", b"/b", b"/a/", b"/a b", b"/a\0", b"/a\n/b\t", b"/\xff", b"/\\xff", b"-x"]
+PARTS = [b"a", b"a", b"a", b"ab", b"b", b"b", b"", b".", b"..", b"...", b"'", b"\\", b"\xff", b"\0"]
 
 
 def printed(path):
@@ -98,6 +100,68 @@ def audit(records):
     return outcome(1 if lines else 0, lines + [summary], [])
 
 
+def is_plain(path):
+    parts = path.split(b"/")[1:]
+    return path.startswith(b"/") and 0 not in path and not {b"", b".", b".."} & set(parts)
+
+
+def quoted(path):
+    escaped = re.sub(rb"['\\]|[^ -~]", lambda found: b"\\x%02x" % found[0][0], path)
+    return f"'{path.decode()}'" if escaped == path else f"$'{escaped.decode()}'"
+
+
+def plan_line(path, own):
+    """Returns the line's form and its text. `own` maps the path's entry numbers to their records."""
+    source = ("entry " if len(own) == 1 else "entries ") + ",".join(map(str, sorted(own)))
+    grants = {(record.mask, record.owner) for record in own.values()}
+    unknown = {bit for mask, _ in grants for bit in range(41, mask.bit_length()) if mask >> bit & 1}
+    reasons = []
+    if len(grants) > 1:
+        reasons.append("entries disagree")
+    if unknown:
+        reasons.append("has unknown bits: " + ",".join(NAMES[bit] for bit in sorted(unknown)))
+    if not is_plain(path):
+        reasons.append("path isn't plain")
+    if reasons:
+        return "held", f"# held {quoted(path)} ({source}): {'; '.join(reasons)}\n"
+
+    [(mask, owner)] = grants
+    if mask == 0:
+        return "empty", f"# empty {quoted(path)} ({source})\n"
+    option = f"-n {owner} " if owner else ""
+    return "set", f"setcap {option}{names(mask)}=ep {quoted(path)} # {source}\n"
+
+
+def plan(records, stages):
+    if not all(is_plain(stage.removesuffix(b"/")) for stage in stages):
+        rule = "must start with /, and have no part that's empty, . or .."
+        return outcome(2, [], [f"PATHS: {rule} (see --help)"])
+
+    def covers(stage, path):
+        top = stage.removesuffix(b"/")
+        return path == top or path.startswith(top + b"/")
+
+    by_path, warnings = {}, []
+    for number, record in enumerate(records, 1):
+        if stages and not any(covers(stage, record.path) for stage in stages):
+            continue
+        if is_accepted(record):
+            by_path.setdefault(record.path, {})[number] = record
+        else:
+            warnings.append(f"{printed(record.path)}: skipped entry {number}: {reason(record)}")
+
+    planned = [plan_line(path, own) for path, own in by_path.items()]
+    forms = [form for form, _ in planned]
+    counts = ", ".join(f"{forms.count(form)} {form}" for form in ("set", "empty", "held"))
+    totals = f"# {counts}, {len(warnings)} skipped\n"
+    for stage in stages:
+        if not any(covers(stage, path) for path in by_path):
+            warnings.append(f"{printed(stage)}: no accepted entry")
+
+    lines = ["#!/bin/bash\n", "set -e\n", *(line for _, line in planned), totals]
+    return outcome(1 if "held" in forms or warnings else 0, lines, warnings)
+
+
 def expect(arguments, expected):
     run = subprocess.run([os.environ["PROGRAM"], "--folder", ".", *arguments], capture_output=True)
     got = (run.returncode, run.stdout.decode(), run.stderr.decode())
@@ -112,6 +176,7 @@ def check_commands(records, paths, bits):
     wanted = sum(1 << bit for bit in set(bits))
     expect(["granting", *(NAMES[bit] for bit in bits)], granting(records, wanted))
     expect(["show", "--", *paths], show(records, paths))
+    expect(["plan"], plan(records, []))
 
 
 def check_generated_tables(rng):
@@ -128,6 +193,34 @@ def check_generated_tables(rng):
         check_commands(records, paths, [turn % 64] + rng.choices(range(64), k=rng.randint(0, 1)))
 
 
+def check_generated_plans(rng):
+    """These tables have nested paths, and many entries that repeat or nearly repeat another."""
+
+    def path():
+        return b"/" + b"/".join(rng.choices(PARTS, k=rng.randint(1, 3)))
+
+    def record(earlier):
+        masks = [0, 1, 1 << 40, rng.getrandbits(41), rng.getrandbits(41), 1 << rng.randrange(64)]
+        owner = rng.choice([None, None, 0, 1, 2**32 - 1])
+        fresh = Record(path(), 1 if owner is None else 2, owner, rng.choice(masks))
+        other = rng.choice(earlier or [fresh])
+        remasked, reowned = other._replace(mask=fresh.mask), other._replace(owner=owner)
+        return rng.choice([fresh, fresh, fresh, other, remasked, reowned, other._replace(version=3)])
+
+    def stage(records):
+        parts = rng.choice([path(), *(record.path for record in records)]).split(b"/")
+        top = b"/".join(parts[: rng.randint(2, 4)]).replace(b"\0", b"a")
+        return top + rng.choice([b"", b"", b"/"])
+
+    for _ in range(400):
+        records = []
+        for _ in range(rng.choice([1, 2, 5, 40])):
+            records.append(record(records))
+        stages = [stage(records) for _ in range(rng.randint(0, 3))]
+        Path("capabilities.fcap").write_bytes(pack(records))
+        expect(["plan", *stages], plan(records, stages))
+
+
 def check_damaged_tables():
     whole = pack(SAMPLE)
     copies = [whole[:size] for size in range(len(whole))] + [whole + b"\0"]
@@ -140,7 +233,7 @@ def check_damaged_tables():
             expect(["audit"], audit(unpack(data)))
         except Damaged as damage:
             refusal = outcome(2, [], [f"can't load ./capabilities.fcap: {damage}"])
-            for command in ["audit"], ["granting", "cap_net_raw"], ["show", "/usr/bin/ping"]:
+            for command in ["audit"], ["granting", "cap_net_raw"], ["show", "/usr/bin/ping"], ["plan"]:
                 expect(command, refusal)
 
 
@@ -156,5 +249,6 @@ def check_large_table(rng, count):
 
 
 check_generated_tables(random.Random(1))
+check_generated_plans(random.Random(3))
 check_damaged_tables()
 check_large_table(random.Random(2), 200_000)

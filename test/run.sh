@@ -64,3 +64,9 @@ test "$(wc -l < out)" = 2
 
 # With no warning to give, nothing is lost.
 "$PROGRAM" --folder tables show /usr/bin/ping > out 2> /dev/full
+
+# A script that was cut short mustn't pass for one that only needs attention.
+code=0
+"$PROGRAM" --folder tables plan > /dev/full 2> err || code=$?
+test "$code" = 2
+grep -qF 'the output is incomplete' err
