@@ -1,0 +1,45 @@
+#!/usr/bin/env python3
+"""Plans tables of 500,000 entries, each of which should take seconds."""
+
+import os
+import subprocess
+import sys
+from pathlib import Path
+
+sys.dont_write_bytecode = True
+from tables import NET_RAW, Record, pack
+
+COUNT = 500_000
+TIME_LIMIT = 40  # In seconds. It leaves room for a slow machine, but not for quadratic work.
+
+
+def expect(records, stages, code, lines):
+    Path("capabilities.fcap").write_bytes(pack(records))
+    command = [os.environ["PROGRAM"], "--folder", ".", "plan", *stages]
+    ended = subprocess.run(command, capture_output=True, text=True, timeout=TIME_LIMIT)
+    assert (ended.returncode, ended.stderr) == (code, ""), (ended.returncode, ended.stderr[:2000])
+    assert ended.stdout.split("\n") == ["#!/bin/bash", "set -e", *lines, ""], ended.stdout[-2000:]
+
+
+def check_one_path():
+    numbers = ",".join(map(str, range(1, COUNT + 1)))
+    expect([Record(b"/a", 1, None, NET_RAW)] * COUNT, [], 0, [
+        f"setcap cap_net_raw=ep '/a' # entries {numbers}",
+        "# 1 set, 0 empty, 0 held, 0 skipped",
+    ])
+    expect([Record(b"/a", 2, n, n) for n in range(COUNT)], [], 1, [
+        f"# held '/a' (entries {numbers}): entries disagree",
+        "# 0 set, 0 empty, 1 held, 0 skipped",
+    ])
+
+
+def check_many_stages():
+    paths = [f"/opt/{n % 10_000}/bin/{n}" for n in range(COUNT)]
+    records = [Record(path.encode(), 1, None, NET_RAW) for path in paths]
+    lines = [f"setcap cap_net_raw=ep '{path}' # entry {n}" for n, path in enumerate(paths, 1)]
+    stages = [f"/opt/{n}/" for n in range(10_000)]
+    expect(records, stages, 0, lines + [f"# {COUNT} set, 0 empty, 0 held, 0 skipped"])
+
+
+check_one_path()
+check_many_stages()
