@@ -13,17 +13,111 @@ pub data Grant { mask: u64, root_owner: u32? }
 // Why a person has to decide about a path.
 pub type Hold = entries_disagree | unknown_bits(u64) | path_not_plain
 
+pub spec fn entries_for(accepted: [Entry], path: [u8]) -> [Entry] {
+  accepted.filter(entry => entry.record.path == path)
+}
+
+// The entries' paths, each where it first appears.
+pub spec fn paths_of(accepted: [Entry]) -> [List<u8>] {
+  last = accepted.last() else return []
+  earlier = paths_of(accepted[..accepted.size - 1])
+  if earlier.has(last.record.path) { earlier } else { earlier + [last.record.path] }
+}
+
 // Returns a step for each path, in the order of their first entries.
 pub fn steps(accepted: [Entry]) -> List<Step> {
-  accepted.group_by(entry => entry.record.path).map((path, own) => Step {
+  claim result.map(step => step.path) == paths_of(accepted)
+  claim every step in result {
+    step.numbers == entries_for(accepted, step.path).map(entry => entry.record.number)
+      and is_action_for(step.action, step.path, entries_for(accepted, step.path))
+  }
+
+  // No two steps name the same path, and each entry is on the one for its path.
+  claim every at in 0..result.size {
+    every earlier in 0..at { result[earlier].path != result[at].path }
+  }
+
+  claim every entry in accepted {
+    any step in result {
+      step.path == entry.record.path and step.numbers.has(entry.record.number)
+    }
+  }
+
+  // A command gives its path just what each of that path's entries grants.
+  claim every step in result {
+    every entry in accepted {
+      if step.action is :set(grant) and entry.record.path == step.path {
+        grant.mask == entry.record.mask and grant.root_owner == entry.record.root_owner
+      }
+    }
+  }
+
+  by_path(accepted).map((path, own) => Step {
     path,
     numbers: own.map(entry => entry.record.number),
     action: decide(path, own),
   })
 }
 
+// This is `group_by`, whose claims don't give the order of its groups.
+fn by_path(accepted: [Entry]) -> Map<List<u8>, List<Entry>> {
+  claim result.keys() == paths_of(accepted)
+  claim every entry in accepted { result.has(entry.record.path) }
+  claim every path, own in result { own.size > 0 and own == entries_for(accepted, path) }
+
+  var groups = Map<List<u8>, List<Entry>>()
+  for done, entry in accepted {
+    invariant groups.keys() == paths_of(accepted[..done])
+    invariant every earlier in accepted[..done] { groups.has(earlier.record.path) }
+    invariant every path, own in groups {
+      own.size > 0 and own == entries_for(accepted[..done], path)
+    }
+
+    groups.get_or_insert(entry.record.path, []).push(entry)
+  }
+
+  groups
+}
+
+spec fn all_agree(own: [Entry]) -> Bool {
+  every a in own {
+    every b in own {
+      a.record.mask == b.record.mask and a.record.root_owner == b.record.root_owner
+    }
+  }
+}
+
+spec fn any_mask_bits(own: [Entry]) -> u64 {
+  claim every bit in 0..64 {
+    has_bit(result, bit) == any entry in own { has_bit(entry.record.mask, bit) }
+  }
+
+  last = own.last() else return 0
+  any_mask_bits(own[..own.size - 1]) | last.record.mask
+}
+
+// Each reason that applies to a path with these entries, in the order that they're printed.
+pub spec fn holds_due(path: [u8], own: [Entry]) -> [Hold] {
+  unknown = any_mask_bits(own) & 0xffff_fe00_0000_0000
+  disagree: [Hold] = if all_agree(own) { [] } else { [:entries_disagree] }
+  has_unknown: [Hold] = if unknown == 0 { [] } else { [:unknown_bits(unknown)] }
+  not_plain: [Hold] = if has_plain_form(path) { [] } else { [:path_not_plain] }
+  disagree + has_unknown + not_plain
+}
+
+pub spec fn is_action_for(action: Action, path: [u8], own: [Entry]) -> Bool {
+  own.size > 0 and match action {
+    :held(holds) => holds.size > 0 and holds == holds_due(path, own)
+    :empty => holds_due(path, own) == [] and every entry in own { entry.record.mask == 0 }
+    :set(grant) => holds_due(path, own) == [] and 0 < grant.mask < 1 << 41 and every entry in own {
+      entry.record.mask == grant.mask and entry.record.root_owner == grant.root_owner
+    }
+  }
+}
+
 fn decide(path: [u8], own: [Entry]) -> Action {
   require own.size > 0
+  claim is_action_for(result, path, own)
 
   grant = grant_of(own[0])
   unknown = capabilities.unknown_bits(all_bits(own))
@@ -41,13 +135,23 @@ fn grant_of(entry: Entry) -> Grant {
 }
 
 fn all_bits(own: [Entry]) -> u64 {
+  claim result == any_mask_bits(own)
+
   var bits: u64 = 0
   for entry in own { bits |= entry.record.mask }
   bits
 }
 
+pub spec fn has_plain_form(path: [u8]) -> Bool {
+  path.first() == '/'
+    and not path.has(0)
+    and every part in path[1..].parts('/') { part != "" and part != "." and part != ".." }
+}
+
 // A plain path can't be taken for an option, and isn't another spelling of some other plain path.
 pub fn is_plain(path: [u8]) -> Bool {
+  claim result == has_plain_form(path)
+
   below_root = path.strip_prefix("/") else return false
   not path.has(0) and below_root.split('/').all(part => part != "" and part != "." and part != "..")
 }
