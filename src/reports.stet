@@ -115,21 +115,38 @@ pub fn audit_table(verdicts: [Verdict]) -> Report {
   Report { answer, is_success: findings.is_empty() }
 }
 
-// The answer is a bash script.
 pub fn plan_move(verdicts: [Verdict], asked: [Stage]) -> Report {
+  spec in_plan = stages.covered(verdicts, asked)
+  spec due = plan.steps(queries.accepted(in_plan))
+  claim result.answer == script(due, rejected_count(in_plan))
+  claim result.warnings
+    == plan_warnings(in_plan, stages.unmatched(queries.accepted(in_plan), asked))
   claim are_single_lines(result.warnings)
+  claim result.is_success
+    == (result.warnings.is_empty() and due.all(step => step.action is not :held(_)))
 
   covered = stages.covered(verdicts, asked)
   accepted = queries.accepted(covered)
   steps = plan.steps(accepted)
-  var answer = "#!/bin/bash\nset -e\n"
-  for step in steps { answer.add(step_line(step)) }
+  answer = script(steps, covered.count(verdict => verdict is :rejected(_)))
+  warnings = plan_warnings(covered, stages.unmatched(accepted, asked))
+  is_success = warnings.is_empty() and not steps.any(step => step.action is :held(_))
+  Report { answer, warnings, is_success }
+}
 
-  set = steps.count(step => step.action is :set(_))
-  empty = steps.count(step => step.action is :empty)
-  held = steps.count(step => step.action is :held(_))
-  skipped = covered.count(verdict => verdict is :rejected(_))
-  answer.add("# {set} set, {empty} empty, {held} held, {skipped} skipped\n")
+fn plan_warnings(covered: [Verdict], unmatched: [Stage]) -> List<Text> {
+  spec skipped = covered.flat_map(verdict => if verdict is :rejected(rejection) {
+    [
+      "{printable(rejection.path)}: skipped entry {rejection.number}: {explain(rejection.reason)}".bytes,
+    ]
+  } else {
+    []
+  })
+
+  claim result
+    == skipped
+      + unmatched.map(stage => "{printable(system.raw_name_bytes(stage))}: no accepted entry".bytes)
+  claim are_single_lines(result)
 
   var warnings = List<Text>()
   for verdict in covered {
@@ -137,18 +154,59 @@ pub fn plan_move(verdicts: [Verdict], asked: [Stage]) -> Report {
     warnings.push(skipped_warning(rejection.path, rejection))
   }
 
-  for stage in stages.unmatched(accepted, asked) {
+  for stage in unmatched {
     warnings.push(unmatched_warning(system.raw_name_bytes(stage)))
   }
 
-  is_success = held == 0 and warnings.is_empty()
-  Report { answer, warnings, is_success }
+  warnings
+}
+
+spec fn counts_line(steps: [Step], skipped: Int) -> [u8] {
+  set = steps.count(step => step.action is :set(_))
+  empty = steps.count(step => step.action is :empty)
+  held = steps.count(step => step.action is :held(_))
+  "# {set} set, {empty} empty, {held} held, {skipped} skipped\n"
+}
+
+fn script(steps: [Step], skipped: Int) -> Text {
+  claim result.bytes
+    == "#!/bin/bash\nset -e\n".bytes
+      + steps.flat_map(step => step_line(step).bytes)
+      + counts_line(steps, skipped)
+
+  var text = "#!/bin/bash\nset -e\n"
+  for done, step in steps {
+    invariant text.bytes
+      == "#!/bin/bash\nset -e\n".bytes + steps[..done].flat_map(earlier => step_line(earlier).bytes)
+
+    text.add(step_line(step))
+  }
+
+  set = steps.count(step => step.action is :set(_))
+  empty = steps.count(step => step.action is :empty)
+  held = steps.count(step => step.action is :held(_))
+  text.add("# {set} set, {empty} empty, {held} held, {skipped} skipped\n")
+  text
 }
 
 fn step_line(step: Step) -> Text {
+  spec word = bash.quote(step.path)
+  spec cited = cite(step.numbers)
+  claim match step.action {
+    :set(grant) => if grant.root_owner is some(id) and id != 0 {
+      result == "setcap -n {id} {names(grant.mask)}=ep {word} # {cited}\n"
+    } else {
+      result == "setcap {names(grant.mask)}=ep {word} # {cited}\n"
+    }
+    :empty => result == "# empty {word} ({cited})\n"
+    :held(holds) => result == "# held {word} ({cited}): {explain_holds(holds)}\n"
+  }
+
+  // Nothing in a step can start another line, where bash would run it.
+  claim result.bytes.last() == '\n' and is_one_column(result.bytes[..result.size - 1])
+
   path = bash.quote(step.path)
-  numbers = step.numbers.map(number => "{number}").join(",")
-  source = "{entry_noun(step.numbers.size)} {numbers}"
+  source = cite(step.numbers)
   match step.action {
     :set(grant) => {
       // setcap refuses an owner of 0.
@@ -156,8 +214,22 @@ fn step_line(step: Step) -> Text {
       "setcap {owner}{names(grant.mask)}=ep {path} # {source}\n"
     }
     :empty => "# empty {path} ({source})\n"
-    :held(holds) => "# held {path} ({source}): {holds.map(explain_hold).join("; ")}\n"
+    :held(holds) => "# held {path} ({source}): {explain_holds(holds)}\n"
   }
+}
+
+fn cite(numbers: [u32]) -> Text {
+  claim result
+    == "{entry_noun(numbers.size)} ".bytes + numbers.map(number => signed_decimal(number)).join(",")
+  claim is_one_column(result)
+
+  "{entry_noun(numbers.size)} {numbers.map(number => "{number}").join(",")}"
+}
+
+fn explain_holds(holds: [Hold]) -> Text {
+  claim is_one_column(result)
+
+  holds.map(explain_hold).join("; ")
 }
 
 fn explain_hold(hold: Hold) -> Text {
