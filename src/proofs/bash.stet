@@ -14,15 +14,8 @@ spec fn escaped(path: [u8]) -> [u8] {
   escaped(path[..path.size - 1]) + escaped_byte(last)
 }
 
-proof fn byte_reads_back(byte: u8, rest: [u8]) {
-  claim if unescaped(rest) is some(value) { unescaped(escaped_byte(byte) + rest) == [byte] + value }
-}
-
 proof fn reads_back(path: [u8], rest: [u8]) {
   claim if unescaped(rest) is some(value) { unescaped(escaped(path) + rest) == path + value }
 
-  if path.last() is some(last) {
-    byte_reads_back(last, rest)
-    reads_back(path[..path.size - 1], escaped_byte(last) + rest)
-  }
+  if path.last() is some(last) { reads_back(path[..path.size - 1], escaped_byte(last) + rest) }
 }
