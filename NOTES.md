@@ -4,6 +4,10 @@
 - **Should a PATH that's given to `plan` twice be warned of twice?** Overlapping PATHs repeat nothing,
   but each PATH that covers no accepted entry gets a warning. No entry's line or warning is repeated,
   and "no accepted entry" comes once for each time that the PATH was typed, as it does for `show`.
+- **Should a root owner of 4294967295 be held?** Linux has no such user, so setcap fails on that line
+  and the script stops there. It isn't one of the three reasons to hold a path, so it gets a command.
+- **Should the script notice two paths that lead to one file?** Where /bin links to /usr/bin, `/bin/ping`
+  and `/usr/bin/ping` each get a command, and the later replaces the earlier. The table can't show that.
 
 ## Rules that must always hold
 1. Each set bit of a mask gets exactly one name, and encoding those names gives back the same bits.

@@ -1,6 +1,7 @@
 # capbridge
 
-Tells you what each path was allowed to do, from the retired system's packed file-capability table.
+Tells you what each path was allowed to do, from the retired system's packed file-capability table,
+and plans the `setcap` commands that allow the same on Linux.
 The old C module in legacy/ loads the table and keeps it open, and the command queries it.
 [legacy/fcap.h](legacy/fcap.h) describes the format.
 
@@ -11,6 +12,7 @@ The old C module in legacy/ loads the table and keeps it open, and the command q
     tmp/main --folder DIR [--table NAME] show PATH...             the capabilities of each path
     tmp/main --folder DIR [--table NAME] granting CAPABILITY...   the entries that grant all of these
     tmp/main --folder DIR [--table NAME] audit                    the entries that need attention
+    tmp/main --folder DIR [--table NAME] plan [PATH...]           a bash script of setcap commands
 
 The table is the file NAME in DIR, or capabilities.fcap by default. Give it a folder of its own. The
 sandbox refuses a DIR that is /, has your home folder below it, is in /dev, /proc or /sys, or is
@@ -37,10 +39,41 @@ typed with a line break. With the sample table:
 - Bits 0 to 40 have Linux's names. The rest are `unknown_bit_41` to `unknown_bit_63`, and can be
   asked for by those names. They don't get an entry rejected.
 - The exit code is 0 for an answer or a clean audit. It's 1 if the audit lists anything, a path has
-  no accepted entry, or no entry grants what was asked. It's 2 for a wrong command line, a table
-  that's damaged or can't be read, or an answer or a warning that couldn't be written. If a pipe
-  closes during the answer, as with `| head`, it's 141, and no warnings are given. A fault that's
-  caught in the C module gives 101.
+  no accepted entry, no entry grants what was asked, or a plan holds a path or gives a warning. It's
+  2 for a wrong command line, a table that's damaged or can't be read, or an answer or a warning that
+  couldn't be written. If a pipe closes during the answer, as with `| head`, it's 141, and no
+  warnings are given. A fault that's caught in the C module gives 101.
+
+## Planning the move
+
+`plan` prints a script for you to read, and then run on the new system. It runs nothing itself.
+
+    $ tmp/main --folder testdata/tables plan /usr/bin /opt/relay
+    #!/bin/bash
+    set -e
+    setcap cap_net_raw=ep '/usr/bin/ping' # entry 1
+    setcap cap_net_admin,cap_net_raw=ep '/usr/bin/dumpcap' # entry 2
+    # held '/opt/relay' (entry 5): has unknown bits: unknown_bit_47
+    # 2 set, 0 empty, 1 held, 1 skipped
+    capbridge: /opt/relay: skipped entry 4: version 2 must carry a root owner, but it has none
+
+- Each path that has an accepted entry gets one line, with the numbers of all its accepted entries.
+  A rejected entry gets only a warning, and is counted as skipped.
+- A path is **held**, for a person to decide, if its entries differ in their bits or root owner, if
+  any has an unknown bit, or if the path isn't plain. A plain path starts with `/`, has no zero byte,
+  and has no part that's empty, `.` or `..`.
+- Otherwise it's **empty** if it has no capabilities, and else it gets a command, with `-n OWNER` for
+  a root owner above 0. Held and empty lines are comments, so they take nothing away from a file.
+- **Every command says `=ep`,** since the table has no effective or inheritable flags. So each
+  capability is permitted and effective as the program starts, and none is inheritable. If a program
+  needs other flags, edit its line.
+- A path is in single quotes, or in `$'…'` with `\xNN` if it has a single quote, a backslash or a
+  byte outside printable ASCII.
+- Given PATHs, the plan covers only the entries at or below them, byte for byte. Each has to be plain,
+  apart from one slash at its end, and gets a warning if it covers no accepted entry. `/opt/mail`
+  doesn't cover `/opt//mail/send`, so read the held lines of the whole plan once too.
+- Paths aren't looked up on disk. If two lead to one file, as `/bin/ping` and `/usr/bin/ping` often
+  do, the later command replaces what the earlier one set.
 
 ## What's proved
 
@@ -54,8 +87,8 @@ section.
 - **Acceptance.** A record is accepted exactly when its version and root owner agree, and is accepted
   unchanged. Otherwise it's rejected for the true reason. A record that C refuses for its version
   counts as rejected.
-- **No record is missed.** `audit` and `granting` judge each record from 1 to the count that C
-  gives, and `show` judges each that C finds for each path.
+- **No record is missed.** `audit`, `granting` and `plan` judge each record from 1 to the count that
+  C gives, and `show` judges each that C finds for each path.
 - **Queries.** `granting` prints exactly the accepted entries that have the capabilities, each once
   and in the table's order. `show` prints exactly the accepted ones that C found, for each path in the
   order asked. `show` has a warning for each rejected entry that it skips, and for a path with no
@@ -66,6 +99,16 @@ section.
   its own path, number and problem. No path can add a column or a line, or print a control
   character or a direction mark. A path of printable ASCII with no backslash is printed as it is.
   That any other path can be told from how it's printed is only tested.
+- **The plan** covers exactly the entries at or below its PATHs, or all if there are none. Each path
+  with a covered accepted entry has one line, in the order of their first ones, with the numbers of
+  just those entries. It's held exactly when a reason applies, with each one that does. A command has
+  the bits and the root owner of every one of its path's accepted entries, and no rejected entry has
+  any part in it. The counts are right. There's a warning for each covered rejected entry, and then
+  for each PATH that covers no accepted one.
+- **The script** has only its first two lines, those commands and comments. No path can start another
+  line. A quoted path is one string of printable ASCII that reads back as exactly the path's bytes, by
+  the model of bash's quotes in src/bash.stet, and no path with a zero byte gets a command. That bash
+  follows this model is only tested.
 - **The run** opens one table, by the name that was given. If C refuses it, nothing is printed to
   standard output. The exit code is 2 exactly when the command line or the table is refused or
   writing the answer or a warning fails. Otherwise the output is the answer above and nothing else,
@@ -93,9 +136,14 @@ test/faulty_glue.py builds the command around C code that breaks these rules, an
   refuses it if the two readings differ. test/changing.py changes it between the reads, and
   test/faulty_glue.py overwrites, replaces, empties and removes it before the first query.
 - **The words at each end:** parsing the command line, opening the folder that it names, that the
-  known names are Linux's, the wording of a reason or an error, and that an escaped path reads back
-  as the same bytes.
+  known names are Linux's and are listed lowest bit first, the wording of a reason or an error, and
+  that an escaped path in a column or a warning reads back as the same bytes.
+- **That bash runs the script as it's meant.** test/plan_in_bash.py runs a plan of about 10,000 hostile
+  paths, with a stand-in for setcap, and checks each argument and that nothing else ran. No test runs
+  the real setcap.
+- **Speed.** test/plan_size.py plans 500,000 entries, on one path and in 10,000 stages. That takes 1 to
+  3 seconds, and the whole script is held in memory.
 
 test/model.py compares the built command's output, standard error and exit code with a separate
 model, on generated tables, on damaged ones and on one with 200,000 entries. The scripts in test/
-need python3, and a C compiler that has the two sanitizers.
+need python3, bash, and a C compiler that has the two sanitizers.
