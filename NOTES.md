@@ -1,13 +1,12 @@
 # Notes
 
 ## Open questions
-- **Should a PATH that's given to `plan` twice be warned of twice?** Overlapping PATHs repeat nothing,
-  but each PATH that covers no accepted entry gets a warning. No entry's line or warning is repeated,
-  and "no accepted entry" comes once for each time that the PATH was typed, as it does for `show`.
-- **Should a root owner of 4294967295 be held?** Linux has no such user, so setcap fails on that line
-  and the script stops there. It isn't one of the three reasons to hold a path, so it gets a command.
-- **Should the script notice two paths that lead to one file?** Where /bin links to /usr/bin, `/bin/ping`
-  and `/usr/bin/ping` each get a command, and the later replaces the earlier. The table can't show that.
+- **What should happen when renames give two paths one name?** With `--rename /bin=/usr/bin`, a table's
+  `/bin/ping` and `/usr/bin/ping` would each get a command for `/usr/bin/ping`, which rule 8 forbids. So
+  they're one path, with one line: a command if their entries agree, and held if they don't.
+- **And when a stage covers only one of those paths?** Its command could contradict the other path's
+  entries, and the later stage would silently replace what the earlier one set. By rule 8 that command
+  is held instead, and its line names the entries outside the plan that it disagrees with.
 
 ## Rules that must always hold
 1. Each set bit of a mask gets exactly one name, and encoding those names gives back the same bits.
@@ -20,9 +19,11 @@
 7. The C module can read only what's below the table's folder, and the system's own programs and
    libraries. It can write nothing.
 8. No two commands of a plan name the same path, and each gives its path exactly what all of that
-   path's accepted entries grant. A rejected entry never adds to a command or takes from one.
+   path's accepted entries grant. A rejected entry never adds to a command or takes from one. A
+   path's entries are all those in the table that have that path once the renames are applied.
 9. Every accepted entry that a plan covers is accounted for on exactly one line.
 10. Whatever bytes a path holds, bash hands setcap exactly those bytes, and runs nothing else.
+11. A rename replaces only whole parts at the start of a path, and keeps every byte after them.
 
 ## Other rules
 - Entries are never merged. A query shows each of a path's accepted entries by itself, and the audit
@@ -31,7 +32,8 @@
 - Rejected entries never count, whatever the old system did with them.
 - There's no checksum, so a table whose layout is sound is answered from, even if a bit has flipped or
   a slow writer has half overwritten it.
-- Paths are compared byte for byte, so `/bin//ping` isn't `/bin/ping`. They aren't looked up on disk.
+- Paths are compared byte for byte, so `/bin//ping` isn't `/bin/ping`. Nothing is looked up on disk,
+  so two paths that lead to one file through a link each get a command, unless a rename joins them.
 - `show` takes a path's real bytes, and not the `\xNN` that it's printed with.
 - Answers print letters outside ASCII as they are. Only a plan's script escapes them.
 - A root owner of 0 is an owner like any other, and isn't the same as having none.
@@ -42,10 +44,20 @@
 - A plan has a line for each path with an accepted entry, in the order of their first accepted entries.
   The path is held if those entries differ in their bits or root owner, if any has an unknown bit, or if
   the path isn't plain. Otherwise it's empty if it has no capabilities, and else it gets a command.
-- A command always has `=ep`, and has `-n` only for a root owner above 0.
+- A command always has `=ep`, and has `-n` only for a root owner above 0. An owner of 4294967295 gets
+  its command too, though setcap refuses it.
 - A script has a path in single quotes if it's printable ASCII with no single quote or backslash. Any
   other is in `$'…'`, with those two and each byte outside printable ASCII as `\xNN`, in lower case.
 - Given PATHs, a plan covers only the entries at or below them. One slash at a PATH's end is ignored,
   and what's left must be plain, so `plan /` is a wrong command line.
 - A plan gives `show`'s warning for each rejected entry that it covers, and then for each PATH that
   covers no accepted entry. It exits with 1 if anything is held or warned of, and is still printed whole.
+- A PATH that's typed twice and covers nothing is warned of twice.
+- With `plan --rename OLD=NEW`, a path that's OLD, or begins with OLD and a slash, has NEW in place of
+  that beginning on every kind of line. The longest OLD that fits wins, and a path is renamed only once.
+- A rename is split at its first `=`. One slash at the end of OLD or NEW is ignored, and what's left must
+  be plain. Otherwise, or with no `=`, or with the same OLD twice (even for the same NEW), the command
+  line is wrong. The other commands don't take the option.
+- PATHs and warnings speak of paths as the table has them. A rename that fits no path gets no warning.
+- An entry that a plan doesn't cover can only turn a command into a held line. It doesn't change an empty
+  line or one that's held already, and isn't among a line's own entries.

@@ -64,6 +64,7 @@ typed with a line break. With the sample table:
   and has no part that's empty, `.` or `..`.
 - Otherwise it's **empty** if it has no capabilities, and else it gets a command, with `-n OWNER` for
   a root owner above 0. Held and empty lines are comments, so they take nothing away from a file.
+- A root owner of 4294967295 gets its command, but setcap refuses it, and the script stops there.
 - **Every command says `=ep`,** since the table has no effective or inheritable flags. So each
   capability is permitted and effective as the program starts, and none is inheritable. If a program
   needs other flags, edit its line.
