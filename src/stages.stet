@@ -9,7 +9,7 @@ pub type Stage = Text
   where plan.is_plain(top_of(it)), "must start with /, and have no part that's empty, . or .."
 
 // The path that a stage covers, along with all that's below it.
-fn top_of(stage: Str) -> List<u8> {
+pub fn top_of(stage: Str) -> List<u8> {
   claim if system.raw_name_bytes(stage).last() == '/' {
     result + "/" == system.raw_name_bytes(stage)
   } else {
@@ -20,7 +20,7 @@ fn top_of(stage: Str) -> List<u8> {
   typed.strip_suffix("/") else typed
 }
 
-spec fn is_at_or_below(path: [u8], top: [u8]) -> Bool {
+pub spec fn is_at_or_below(path: [u8], top: [u8]) -> Bool {
   top.size <= path.size
     and path[..top.size] == top
     and (path.size == top.size or path[top.size] == '/')
@@ -30,10 +30,10 @@ pub spec fn covers(stage: Stage, path: [u8]) -> Bool { is_at_or_below(path, top_
 
 // A shell pattern can give thousands of stages, which is too many to try on each entry. So a path
 // is cut at each size that a top has, and those cuts are looked up.
-type Index { tops: Set<List<u8>>, sizes: Set<Size> }
+pub type Index { pub readonly tops: Set<List<u8>>, sizes: Set<Size> }
   claim every top in @tops { @sizes.has(top.size) }
 
-fn Index.new(stages: [Stage]) -> Index {
+pub fn Index.new(stages: [Stage]) -> Index {
   claim every top: List<u8> {
     result.tops.has(top) == any stage in stages { top_of(stage) == top }
   }
@@ -48,7 +48,7 @@ fn Index.new(stages: [Stage]) -> Index {
   index
 }
 
-fn Index.tops_covering(self, path: [u8]) -> List<List<u8>> {
+pub fn Index.tops_covering(self, path: [u8]) -> List<List<u8>> {
   claim every top: List<u8> {
     result.has(top) == (@tops.has(top) and is_at_or_below(path, top))
   }
