@@ -10,6 +10,7 @@ import ./capabilities { Capability }
 import ./entries { Verdict }
 import ./loader { Table }
 import ./queries
+import ./renames { Renames }
 import ./reports { Report }
 import ./stages { Stage }
 
@@ -21,10 +22,16 @@ data Options {
 }
 
 type Command =
-  | show(paths: Paths)                    // print the capabilities of each path
+  | show(paths: Paths)  // print the capabilities of each path
   | granting(capabilities: Capabilities)  // list the entries that grant all of these
-  | audit                                 // list the entries that are rejected or have unknown bits
-  | plan(paths: List<Stage>)              // print a setcap script for these paths, or for all
+  | audit  // list the entries that are rejected or have unknown bits
+  | plan(paths: List<Stage>, PlanOptions)  // print a setcap script for these paths, or for all
+
+data PlanOptions {
+  renames: Renames,  // write NEW in place of OLD at the start of a path
+}
+
+PlanOptions is cli.Cli { renames as "--rename OLD=NEW" }
 
 type Paths = List<Text> where it.size > 0
 type Capabilities = List<Capability> where it.size > 0
@@ -86,8 +93,8 @@ fn run(table: Table, command: Command) -> Report {
       result == reports.granting(verdicts, wanted)
     }
     :audit => any entries.read_all returned verdicts { result == reports.audit_table(verdicts) }
-    :plan(asked) => any entries.read_all returned verdicts {
-      result == reports.plan_move(verdicts, asked)
+    :plan(asked, options) => any entries.read_all returned verdicts {
+      result == reports.plan_move(verdicts, asked, options.renames)
     }
   }
 
@@ -95,7 +102,7 @@ fn run(table: Table, command: Command) -> Report {
     :show(paths) => show(table, paths)
     :granting(wanted) => reports.granting(entries.read_all(table), wanted)
     :audit => reports.audit_table(entries.read_all(table))
-    :plan(asked) => reports.plan_move(entries.read_all(table), asked)
+    :plan(asked, options) => reports.plan_move(entries.read_all(table), asked, options.renames)
   }
 }
 

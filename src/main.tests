@@ -132,3 +132,50 @@ test "stages with no accepted entry are warned of last, as they were typed" with
     stderr,
   })
 }
+
+test "a rename changes the script, and not the PATHs or the warnings" with scenarios {
+  stdout = """
+    #!/bin/bash
+    set -e
+    # held '/srv/relay' (entry 5): has unknown bits: unknown_bit_47
+    # 0 set, 0 empty, 1 held, 1 skipped
+
+    """
+  stderr = """
+    capbridge: /opt/relay: skipped entry 4: version 2 must carry a root owner, but it has none
+    capbridge: /srv: no accepted entry
+
+    """
+  expect_run("plan /opt/relay --rename /opt=/srv /srv", CommandResult {
+    exit_code: 1,
+    stdout,
+    stderr,
+  })
+}
+
+fn expect_wrong(arguments: Str, message: Str) {
+  expect_run(arguments, CommandResult {
+    exit_code: 2,
+    stderr: "capbridge: {message} (see --help)\n",
+  })
+}
+
+test "a rename needs an = with a plain path on each side" with scenarios {
+  expect_wrong("plan --rename /a", "--rename takes NAME=VALUE")
+  for value in ["a=/b", "/a=b", "/a=", "/=/b", "/a=/", "/a//=/b", "/a=/b/..", "/a=b=/c"] {
+    expect_wrong(
+      "plan --rename {value}",
+      "--rename: must start with /, and have no part that's empty, . or ..",
+    )
+  }
+}
+
+test "an OLD can't be given twice, even for the same NEW" with scenarios {
+  expect_wrong("plan --rename /a=/b --rename /a/=/b", "--rename: has the same OLD twice")
+}
+
+test "only plan takes a rename" with scenarios {
+  for command in ["audit", "show /a", "granting cap_kill"] {
+    expect_wrong("{command} --rename /a=/b", "unknown option --rename")
+  }
+}

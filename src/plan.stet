@@ -3,8 +3,10 @@
 
 import ./capabilities
 import ./entries { Entry }
+import ./renames { Renamer }
 
-// One line of the plan. `numbers` are those of all the path's accepted entries.
+// One line of the plan, for a path on the new system. `numbers` are those of the accepted entries
+// that have that path once they're renamed.
 pub data Step { path: List<u8>, numbers: List<u32>, action: Action }
 
 pub type Action = set(Grant) | empty | held(List<Hold>)
@@ -13,23 +15,25 @@ pub data Grant { mask: u64, root_owner: u32? }
 // Why a person has to decide about a path.
 pub type Hold = entries_disagree | unknown_bits(u64) | path_not_plain
 
-pub spec fn entries_for(accepted: [Entry], path: [u8]) -> [Entry] {
-  accepted.filter(entry => entry.record.path == path)
+pub spec fn entries_for(accepted: [Entry], renamer: Renamer, path: [u8]) -> [Entry] {
+  accepted.filter(entry => renamer.renamed(entry.record.path) == path)
 }
 
-// The entries' paths, each where it first appears.
-pub spec fn paths_of(accepted: [Entry]) -> [List<u8>] {
+// The entries' new paths, each where it first appears.
+pub spec fn paths_of(accepted: [Entry], renamer: Renamer) -> [List<u8>] {
   last = accepted.last() else return []
-  earlier = paths_of(accepted[..accepted.size - 1])
-  if earlier.has(last.record.path) { earlier } else { earlier + [last.record.path] }
+  earlier = paths_of(accepted[..accepted.size - 1], renamer)
+  path = renamer.renamed(last.record.path)
+  if earlier.has(path) { earlier } else { earlier + [path] }
 }
 
-// Returns a step for each path, in the order of their first entries.
-pub fn steps(accepted: [Entry]) -> List<Step> {
-  claim result.map(step => step.path) == paths_of(accepted)
+// Returns a step for each new path, in the order of their first entries. Paths that are renamed to
+// the same one share a step, since a second command would replace what the first had set.
+pub fn steps(accepted: [Entry], renamer: Renamer) -> List<Step> {
+  claim result.map(step => step.path) == paths_of(accepted, renamer)
   claim every step in result {
-    step.numbers == entries_for(accepted, step.path).map(entry => entry.record.number)
-      and is_action_for(step.action, step.path, entries_for(accepted, step.path))
+    step.numbers == entries_for(accepted, renamer, step.path).map(entry => entry.record.number)
+      and is_action_for(step.action, step.path, entries_for(accepted, renamer, step.path))
   }
 
   // No two steps name the same path, and each entry is on the one for its path.
@@ -39,20 +43,20 @@ pub fn steps(accepted: [Entry]) -> List<Step> {
 
   claim every entry in accepted {
     any step in result {
-      step.path == entry.record.path and step.numbers.has(entry.record.number)
+      step.path == renamer.renamed(entry.record.path) and step.numbers.has(entry.record.number)
     }
   }
 
   // A command gives its path just what each of that path's entries grants.
   claim every step in result {
     every entry in accepted {
-      if step.action is :set(grant) and entry.record.path == step.path {
+      if step.action is :set(grant) and renamer.renamed(entry.record.path) == step.path {
         grant.mask == entry.record.mask and grant.root_owner == entry.record.root_owner
       }
     }
   }
 
-  by_path(accepted).map((path, own) => Step {
+  by_path(accepted, renamer).map((path, own) => Step {
     path,
     numbers: own.map(entry => entry.record.number),
     action: decide(path, own),
@@ -60,20 +64,20 @@ pub fn steps(accepted: [Entry]) -> List<Step> {
 }
 
 // This is `group_by`, whose claims don't give the order of its groups.
-fn by_path(accepted: [Entry]) -> Map<List<u8>, List<Entry>> {
-  claim result.keys() == paths_of(accepted)
-  claim every entry in accepted { result.has(entry.record.path) }
-  claim every path, own in result { own.size > 0 and own == entries_for(accepted, path) }
+fn by_path(accepted: [Entry], renamer: Renamer) -> Map<List<u8>, List<Entry>> {
+  claim result.keys() == paths_of(accepted, renamer)
+  claim every entry in accepted { result.has(renamer.renamed(entry.record.path)) }
+  claim every path, own in result { own.size > 0 and own == entries_for(accepted, renamer, path) }
 
   var groups = Map<List<u8>, List<Entry>>()
   for done, entry in accepted {
-    invariant groups.keys() == paths_of(accepted[..done])
-    invariant every earlier in accepted[..done] { groups.has(earlier.record.path) }
+    invariant groups.keys() == paths_of(accepted[..done], renamer)
+    invariant every earlier in accepted[..done] { groups.has(renamer.renamed(earlier.record.path)) }
     invariant every path, own in groups {
-      own.size > 0 and own == entries_for(accepted[..done], path)
+      own.size > 0 and own == entries_for(accepted[..done], renamer, path)
     }
 
-    groups.get_or_insert(entry.record.path, []).push(entry)
+    groups.get_or_insert(renamer.new_path(entry.record.path), []).push(entry)
   }
 
   groups

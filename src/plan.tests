@@ -14,11 +14,11 @@ fn accept(rows: [(Str, u64, u32?)]) -> List<Entry> {
 }
 
 fn actions(rows: [(Str, u64, u32?)]) -> List<Action> {
-  steps(accept(rows)).map(step => step.action)
+  steps(accept(rows), Renamer.new([])).map(step => step.action)
 }
 
 test "each path has one step, where its first entry stands" {
-  expect steps(accept([("/b", 1, 7), ("/a", 0, none), ("/b", 1, 7)])) == [
+  expect steps(accept([("/b", 1, 7), ("/a", 0, none), ("/b", 1, 7)]), Renamer.new([])) == [
     Step { path: "/b".bytes, numbers: [1, 3], action: :set(Grant { mask: 1, root_owner: 7 }) },
     Step { path: "/a".bytes, numbers: [2], action: :empty },
   ]
@@ -45,6 +45,17 @@ test "a held path has every reason, and the unknown bits of all its entries" {
 
 test "a path that isn't plain is held, even with no capabilities" {
   expect actions([("/a/", 0, none)]) == [:held([:path_not_plain])]
+}
+
+test "paths that are renamed to the same one share its step" {
+  renamer = Renamer.new([("/a", "/c"), ("/b", "/c")])
+  expect steps(accept([("/a/x", 1, 7), ("/b/x", 1, 7), ("/c/x", 1, 7)]), renamer) == [
+    Step { path: "/c/x".bytes, numbers: [1, 2, 3], action: :set(Grant { mask: 1, root_owner: 7 }) },
+  ]
+
+  other = each("/b/x", "/c/x")
+  expect steps(accept([("/a/x", 1, 7), (other, each(0, 3), 7)]), renamer)
+    == [Step { path: "/c/x".bytes, numbers: [1, 2], action: :held([:entries_disagree]) }]
 }
 
 expect is_plain(each("/a", "/a/b", "/...", "/.a/..b/c.", "/-r", "/a b\n"))

@@ -20,8 +20,22 @@ pub fn Renamer.new(given: Renames) -> Renamer {
   }
 }
 
+pub spec fn Renamer.renamed(self, path: [u8]) -> [u8] { @renamed_within(path, path.size) }
+
+// Tries each beginning of the path that has at most `size` bytes, longest first.
+spec fn Renamer.renamed_within(self, path: [u8], size: Int) -> [u8] {
+  if not 0 <= size <= path.size { return path }
+  if @new_by_old.get(path[..size]) is some(new) and stages.is_at_or_below(path, path[..size]) {
+    return new + path[size..]
+  }
+
+  @renamed_within(path, size - 1)
+}
+
 // Replaces the longest OLD that the path is at or below, if there is one.
 pub fn Renamer.new_path(self, path: [u8]) -> List<u8> {
+  claim result == @renamed(path)
+
   fitting = @olds.tops_covering(path)
   longest = fitting.max_by(top => top.size) else return path
   new = @new_by_old.get(longest) else panic("each OLD has a NEW")

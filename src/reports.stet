@@ -9,6 +9,7 @@ import ./capabilities { Capability }
 import ./entries { Entry, Reason, Rejection, Verdict }
 import ./plan { Hold, Step }
 import ./queries
+import ./renames { Renamer, Renames }
 import ./stages { Stage }
 
 // `answer` is for standard output, and `warnings` are for standard error.
@@ -115,9 +116,9 @@ pub fn audit_table(verdicts: [Verdict]) -> Report {
   Report { answer, is_success: findings.is_empty() }
 }
 
-pub fn plan_move(verdicts: [Verdict], asked: [Stage]) -> Report {
+pub fn plan_move(verdicts: [Verdict], asked: [Stage], given: Renames) -> Report {
   spec in_plan = stages.covered(verdicts, asked)
-  spec due = plan.steps(queries.accepted(in_plan))
+  spec due = plan.steps(queries.accepted(in_plan), Renamer.new(given))
   claim result.answer == script(due, rejected_count(in_plan))
   claim result.warnings
     == plan_warnings(in_plan, stages.unmatched(queries.accepted(in_plan), asked))
@@ -127,7 +128,7 @@ pub fn plan_move(verdicts: [Verdict], asked: [Stage]) -> Report {
 
   covered = stages.covered(verdicts, asked)
   accepted = queries.accepted(covered)
-  steps = plan.steps(accepted)
+  steps = plan.steps(accepted, Renamer.new(given))
   answer = script(steps, covered.count(verdict => verdict is :rejected(_)))
   warnings = plan_warnings(covered, stages.unmatched(accepted, asked))
   is_success = warnings.is_empty() and not steps.any(step => step.action is :held(_))

@@ -9,19 +9,21 @@ from pathlib import Path
 sys.dont_write_bytecode = True
 from tables import NET_ADMIN, NET_BIND_SERVICE, NET_RAW, SYS_ADMIN, Record, pack
 
+IPC_LOCK = 1 << 14
 CHOWN, DAC_READ_SEARCH, KILL, SETGID, CHECKPOINT_RESTORE = 1 << 0, 1 << 2, 1 << 5, 1 << 6, 1 << 40
 
 
-def run(records, paths):
+def run(records, paths, renames=()):
     Path("capabilities.fcap").write_bytes(pack(records))
-    command = [os.environ["PROGRAM"], "--folder", ".", "plan", *paths]
+    options = [word for rename in renames for word in ("--rename", rename)]
+    command = [os.environ["PROGRAM"], "--folder", ".", "plan", *options, *paths]
     ended = subprocess.run(command, capture_output=True, text=True)
     return ended.returncode, ended.stdout, ended.stderr
 
 
-def expect(records, code, lines, warnings=(), paths=()):
+def expect(records, code, lines, warnings=(), paths=(), renames=()):
     script = "".join(f"{line}\n" for line in ["#!/bin/bash", "set -e", *lines])
-    got = run(records, paths)
+    got = run(records, paths, renames)
     assert got == (code, script, "".join(f"capbridge: {line}\n" for line in warnings)), got
 
 
@@ -142,8 +144,85 @@ def check_stages():
     assert run(records, ["/srv", "opt/mail"])[:2] == (2, "")
 
 
+def check_renames():
+    records = [
+        Record(b"/bin/ping", 1, None, NET_RAW),
+        Record(b"/binary", 1, None, KILL),
+        Record(b"/opt/mail/bin/send", 2, 100, SETGID),
+        Record(b"/opt/bin/tool", 1, None, CHOWN),
+        Record(b"/bin/ping", 1, None, NET_RAW),
+    ]
+    expect(records, 0, [
+        "setcap cap_net_raw=ep '/usr/bin/ping' # entries 1,5",
+        "setcap cap_kill=ep '/binary' # entry 2",
+        "setcap -n 100 cap_setgid=ep '/srv/mail/bin/send' # entry 3",
+        "setcap cap_chown=ep '/opt/bin/tool' # entry 4",
+        "# 4 set, 0 empty, 0 held, 0 skipped",
+    ], renames=["/bin=/usr/bin", "/opt/mail/=/srv/mail/", "/sbin=/usr/sbin"])
+
+    records = [
+        Record(b"/opt/mail/send", 1, None, SETGID),
+        Record(b"/opt/web", 1, None, NET_BIND_SERVICE),
+        Record(b"/srv/db/start", 1, None, IPC_LOCK),
+        Record(b"/opt/relay", 1, None, NET_ADMIN),
+    ]
+    expect(records, 0, [
+        "setcap cap_setgid=ep '/var/mail/send' # entry 1",
+        "setcap cap_net_bind_service=ep '/srv/web' # entry 2",
+        "setcap cap_ipc_lock=ep '/data/db/start' # entry 3",
+        "setcap cap_net_admin=ep '/usr/sbin/relayd' # entry 4",
+        "# 4 set, 0 empty, 0 held, 0 skipped",
+    ], renames=["/opt/relay=/usr/sbin/relayd", "/opt=/srv", "/opt/mail=/var/mail", "/srv=/data"])
+
+    records = [
+        Record(b"/opt/idle", 1, None, 0),
+        Record(b"/opt/odd", 1, None, 1 << 41),
+        Record(b"/opt//x", 1, None, KILL),
+        Record(b"/opt/two", 1, None, KILL),
+        Record(b"/opt/two", 1, None, CHOWN),
+    ]
+    expect(records, 1, [
+        "# empty '/srv/idle' (entry 1)",
+        "# held '/srv/odd' (entry 2): has unknown bits: unknown_bit_41",
+        "# held '/srv//x' (entry 3): path isn't plain",
+        "# held '/srv/two' (entries 4,5): entries disagree",
+        "# 0 set, 1 empty, 3 held, 0 skipped",
+    ], renames=["/opt=/srv"])
+
+    records = [Record(f"/opt/{name}/run".encode(), 1, None, KILL) for name in ("a", "café", "b")]
+    expect(records, 0, [
+        r"setcap cap_kill=ep $'/srv/it\x27s/run' # entry 1",
+        r"setcap cap_kill=ep '/srv/cafe/run' # entry 2",
+        r"setcap cap_kill=ep '/srv/v=2/run' # entry 3",
+        r"# 3 set, 0 empty, 0 held, 0 skipped",
+    ], renames=["/opt/a=/srv/it's", "/opt/café=/srv/cafe", "/opt/b=/srv/v=2"])
+
+
+def check_renamed_stages():
+    records = [
+        Record(b"/bin/ping", 1, None, NET_RAW),
+        Record(b"/opt/mail/send", 1, None, SETGID),
+        Record(b"/opt/mail/old", 2, None, KILL),
+    ]
+    expect(records, 1, [
+        "setcap cap_setgid=ep '/srv/mail/send' # entry 2",
+        "# 1 set, 0 empty, 0 held, 1 skipped",
+    ], [
+        "/opt/mail/old: skipped entry 3: version 2 must carry a root owner, but it has none",
+    ], paths=["/opt/mail"], renames=["/bin=/usr/bin", "/opt/mail=/srv/mail"])
+
+    expect(records, 1, ["# 0 set, 0 empty, 0 held, 0 skipped"], [
+        "/usr/bin: no accepted entry",
+    ], paths=["/usr/bin"], renames=["/bin=/usr/bin"])
+
+    assert run(records, [], ["/bin=usr/bin"])[:2] == (2, "")
+    assert run(records, [], ["/bin=/usr/bin", "/bin/=/usr/local/bin"])[:2] == (2, "")
+
+
 check_commands()
 check_held_paths()
 check_rejected_entries()
 check_quoting()
 check_stages()
+check_renames()
+check_renamed_stages()
