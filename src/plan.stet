@@ -13,7 +13,11 @@ pub type Action = set(Grant) | empty | held(List<Hold>)
 pub data Grant { mask: u64, root_owner: u32? }
 
 // Why a person has to decide about a path.
-pub type Hold = entries_disagree | unknown_bits(u64) | path_not_plain
+pub type Hold =
+  | entries_disagree
+  | unknown_bits(u64)
+  | path_not_plain
+  | disagrees_outside(List<u32>)  // The numbers are those of entries that the plan doesn't cover.
 
 pub spec fn entries_for(accepted: [Entry], renamer: Renamer, path: [u8]) -> [Entry] {
   accepted.filter(entry => renamer.renamed(entry.record.path) == path)
@@ -61,6 +65,20 @@ pub fn steps(accepted: [Entry], renamer: Renamer) -> List<Step> {
     numbers: own.map(entry => entry.record.number),
     action: decide(path, own),
   })
+}
+
+// A rename can give a path entries in several stages, and a later stage's command would replace an
+// earlier one's. So this holds each command that any of the whole table's entries disagrees with.
+pub fn hold_contested(take planned: List<Step>, table: [Entry], renamer: Renamer) -> List<Step> {
+  groups = by_path(table, renamer)
+  for edit step in planned {
+    :set(grant) = step.action else continue
+    own = groups.get(step.path) else panic("a step is made from the table's entries")
+    numbers = own.filter(entry => grant_of(entry) != grant).map(entry => entry.record.number)
+    if not numbers.is_empty() { step.action = :held([:disagrees_outside(numbers)]) }
+  }
+
+  planned
 }
 
 // This is `group_by`, whose claims don't give the order of its groups.

@@ -58,5 +58,21 @@ test "paths that are renamed to the same one share its step" {
     == [Step { path: "/c/x".bytes, numbers: [1, 2], action: :held([:entries_disagree]) }]
 }
 
+test "a command is held if an entry outside the plan has its path and grants something else" {
+  renamer = Renamer.new([("/a", "/b")])
+  table = accept([("/a", 1, none), ("/b", 1, none), ("/b", 3, none), ("/c", 2, none), ("/b", 1, 0)])
+  planned = steps(table[..1], renamer)
+  expect hold_contested(planned, table[..2], renamer) == planned
+  expect hold_contested(planned, table, renamer)
+    == [Step { path: "/b".bytes, numbers: [1], action: :held([:disagrees_outside([3, 5])]) }]
+}
+
+test "an entry outside the plan doesn't change a line that's only a comment" {
+  renamer = Renamer.new([("/a", "/b")])
+  table = accept([("/a", each(0, 1 << 41), none), ("/b", 1, none)])
+  planned = steps(table[..1], renamer)
+  expect hold_contested(planned, table, renamer) == planned
+}
+
 expect is_plain(each("/a", "/a/b", "/...", "/.a/..b/c.", "/-r", "/a b\n"))
 expect not is_plain(each("", "/", "a/b", "-r", "//a", "/a//b", "/a/", "/./a", "/a/..", "/a\0b"))

@@ -118,7 +118,7 @@ pub fn audit_table(verdicts: [Verdict]) -> Report {
 
 pub fn plan_move(verdicts: [Verdict], asked: [Stage], given: Renames) -> Report {
   spec in_plan = stages.covered(verdicts, asked)
-  spec due = plan.steps(queries.accepted(in_plan), Renamer.new(given))
+  spec due = plan_steps(verdicts, queries.accepted(in_plan), given)
   claim result.answer == script(due, rejected_count(in_plan))
   claim result.warnings
     == plan_warnings(in_plan, stages.unmatched(queries.accepted(in_plan), asked))
@@ -128,11 +128,21 @@ pub fn plan_move(verdicts: [Verdict], asked: [Stage], given: Renames) -> Report 
 
   covered = stages.covered(verdicts, asked)
   accepted = queries.accepted(covered)
-  steps = plan.steps(accepted, Renamer.new(given))
+  steps = plan_steps(verdicts, accepted, given)
   answer = script(steps, covered.count(verdict => verdict is :rejected(_)))
   warnings = plan_warnings(covered, stages.unmatched(accepted, asked))
   is_success = warnings.is_empty() and not steps.any(step => step.action is :held(_))
   Report { answer, warnings, is_success }
+}
+
+// Returns the steps for `accepted`, which is the part of the table that a plan covers.
+fn plan_steps(verdicts: [Verdict], accepted: [Entry], given: Renames) -> List<Step> {
+  renamer = Renamer.new(given)
+  steps = plan.steps(accepted, renamer)
+
+  // Without renames, a plan covers either all of a path's entries or none.
+  if given.is_empty() { return steps }
+  plan.hold_contested(steps, queries.accepted(verdicts), renamer)
 }
 
 fn plan_warnings(covered: [Verdict], unmatched: [Stage]) -> List<Text> {
@@ -238,6 +248,7 @@ fn explain_hold(hold: Hold) -> Text {
     :entries_disagree => "entries disagree"
     :unknown_bits(bits) => "has unknown bits: {names(bits)}"
     :path_not_plain => "path isn't plain"
+    :disagrees_outside(numbers) => "disagrees with {cite(numbers)}, outside this plan"
   }
 }
 

@@ -1,5 +1,5 @@
 #!/usr/bin/env python3
-"""Runs `plan` on the owner's examples."""
+"""Runs `plan` on the owner's examples, and on paths that a rename joins."""
 
 import os
 import subprocess
@@ -219,6 +219,35 @@ def check_renamed_stages():
     assert run(records, [], ["/bin=/usr/bin", "/bin/=/usr/local/bin"])[:2] == (2, "")
 
 
+def check_joined_paths():
+    records = [
+        Record(b"/bin/ping", 1, None, NET_RAW),
+        Record(b"/bin/kill", 1, None, KILL),
+        Record(b"/usr/bin/ping", 1, None, NET_ADMIN),
+        Record(b"/usr/bin/kill", 1, None, KILL),
+        Record(b"/usr/bin/kill", 2, None, SYS_ADMIN),
+    ]
+    renames = ["/bin=/usr/bin"]
+    warning = "/usr/bin/kill: skipped entry 5: version 2 must carry a root owner, but it has none"
+    expect(records, 1, [
+        "# held '/usr/bin/ping' (entries 1,3): entries disagree",
+        "setcap cap_kill=ep '/usr/bin/kill' # entries 2,4",
+        "# 1 set, 0 empty, 1 held, 1 skipped",
+    ], [warning], renames=renames)
+
+    expect(records, 1, [
+        "# held '/usr/bin/ping' (entry 1): disagrees with entry 3, outside this plan",
+        "setcap cap_kill=ep '/usr/bin/kill' # entry 2",
+        "# 1 set, 0 empty, 1 held, 0 skipped",
+    ], paths=["/bin"], renames=renames)
+
+    expect(records, 1, [
+        "# held '/usr/bin/ping' (entry 3): disagrees with entry 1, outside this plan",
+        "setcap cap_kill=ep '/usr/bin/kill' # entry 4",
+        "# 1 set, 0 empty, 1 held, 1 skipped",
+    ], [warning], paths=["/usr"], renames=renames)
+
+
 check_commands()
 check_held_paths()
 check_rejected_entries()
@@ -226,3 +255,4 @@ check_quoting()
 check_stages()
 check_renames()
 check_renamed_stages()
+check_joined_paths()
