@@ -110,9 +110,14 @@ def quoted(path):
     return f"'{path.decode()}'" if escaped == path else f"$'{escaped.decode()}'"
 
 
-def plan_line(path, own):
-    """Returns the line's form and its text. `own` maps the path's entry numbers to their records."""
-    source = ("entry " if len(own) == 1 else "entries ") + ",".join(map(str, sorted(own)))
+def cite(numbers):
+    return ("entry " if len(numbers) == 1 else "entries ") + ",".join(map(str, sorted(numbers)))
+
+
+def plan_line(path, own, outside):
+    """Returns the line's form and its text. `own` and `outside` map entry numbers to records, for
+    the path's entries that the plan covers and for those that it doesn't."""
+    source = cite(own)
     grants = {(record.mask, record.owner) for record in own.values()}
     unknown = {bit for mask, _ in grants for bit in range(41, mask.bit_length()) if mask >> bit & 1}
     reasons = []
@@ -128,34 +133,53 @@ def plan_line(path, own):
     [(mask, owner)] = grants
     if mask == 0:
         return "empty", f"# empty {quoted(path)} ({source})\n"
+    if others := [n for n, record in outside.items() if (record.mask, record.owner) not in grants]:
+        why = f"disagrees with {cite(others)}, outside this plan"
+        return "held", f"# held {quoted(path)} ({source}): {why}\n"
     option = f"-n {owner} " if owner else ""
     return "set", f"setcap {option}{names(mask)}=ep {quoted(path)} # {source}\n"
 
 
-def plan(records, stages):
+def renamed(path, new_by_old):
+    parts = path.split(b"/")
+    for count in range(len(parts), 0, -1):
+        if new := new_by_old.get(b"/".join(parts[:count])):
+            return b"/".join([new, *parts[count:]])
+    return path
+
+
+def plan(records, stages, renames=()):
+    rule = "must start with /, and have no part that's empty, . or .."
     if not all(is_plain(stage.removesuffix(b"/")) for stage in stages):
-        rule = "must start with /, and have no part that's empty, . or .."
         return outcome(2, [], [f"PATHS: {rule} (see --help)"])
+
+    pairs = [[side.removesuffix(b"/") for side in rename.split(b"=", 1)] for rename in renames]
+    if not all(is_plain(side) for pair in pairs for side in pair):
+        return outcome(2, [], [f"--rename: {rule} (see --help)"])
+    new_by_old = dict(pairs)
+    if len(new_by_old) < len(pairs):
+        return outcome(2, [], ["--rename: has the same OLD twice (see --help)"])
 
     def covers(stage, path):
         top = stage.removesuffix(b"/")
         return path == top or path.startswith(top + b"/")
 
-    by_path, warnings = {}, []
+    by_path, outside, warnings = {}, {}, []
     for number, record in enumerate(records, 1):
-        if stages and not any(covers(stage, record.path) for stage in stages):
-            continue
+        is_covered = not stages or any(covers(stage, record.path) for stage in stages)
         if is_accepted(record):
-            by_path.setdefault(record.path, {})[number] = record
-        else:
+            groups = by_path if is_covered else outside
+            path = renamed(record.path, new_by_old) if renames else record.path
+            groups.setdefault(path, {})[number] = record
+        elif is_covered:
             warnings.append(f"{printed(record.path)}: skipped entry {number}: {reason(record)}")
 
-    planned = [plan_line(path, own) for path, own in by_path.items()]
+    planned = [plan_line(path, own, outside.get(path, {})) for path, own in by_path.items()]
     forms = [form for form, _ in planned]
     counts = ", ".join(f"{forms.count(form)} {form}" for form in ("set", "empty", "held"))
     totals = f"# {counts}, {len(warnings)} skipped\n"
     for stage in stages:
-        if not any(covers(stage, path) for path in by_path):
+        if not any(is_accepted(record) and covers(stage, record.path) for record in records):
             warnings.append(f"{printed(stage)}: no accepted entry")
 
     lines = ["#!/bin/bash\n", "set -e\n", *(line for _, line in planned), totals]
@@ -221,6 +245,29 @@ def check_generated_plans(rng):
         expect(["plan", *stages], plan(records, stages))
 
 
+def check_generated_renames(rng):
+    """These have few names and few grants, so that renames often give two paths one name."""
+
+    def path(depth):
+        parts = rng.choice([[b"a", b"b"]] * 8 + [PARTS, [b"a", b"a=b"]])
+        return b"/" + b"/".join(rng.choices(parts, k=rng.randint(1, depth)))
+
+    def typed():
+        return path(2).replace(b"\0", b"a") + rng.choice([b"", b"", b"/"])
+
+    def record():
+        version, owner = rng.choice([(1, None)] * 6 + [(2, 0), (2, 7), (2, None)])
+        return Record(path(3), version, owner, rng.choice([1, 1, 1, 1, 2, 0, 1 << 41]))
+
+    for _ in range(600):
+        records = [record() for _ in range(rng.choice([2, 5, 10, 20]))]
+        renames = [typed() + b"=" + typed() for _ in range(rng.randint(1, 3))]
+        options = [word for rename in renames for word in (b"--rename", rename)]
+        stages = rng.sample([b"/a", b"/b/", b"/a/a", b"/a/b", b"/b/a"], rng.randint(0, 2))
+        Path("capabilities.fcap").write_bytes(pack(records))
+        expect(["plan", *options, *stages], plan(records, stages, renames))
+
+
 def check_damaged_tables():
     whole = pack(SAMPLE)
     copies = [whole[:size] for size in range(len(whole))] + [whole + b"\0"]
@@ -250,5 +297,6 @@ def check_large_table(rng, count):
 
 check_generated_tables(random.Random(1))
 check_generated_plans(random.Random(3))
+check_generated_renames(random.Random(4))
 check_damaged_tables()
 check_large_table(random.Random(2), 200_000)

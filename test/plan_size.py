@@ -13,9 +13,9 @@ COUNT = 500_000
 TIME_LIMIT = 40  # In seconds. It leaves room for a slow machine, but not for quadratic work.
 
 
-def expect(records, stages, code, lines):
+def expect(records, arguments, code, lines):
     Path("capabilities.fcap").write_bytes(pack(records))
-    command = [os.environ["PROGRAM"], "--folder", ".", "plan", *stages]
+    command = [os.environ["PROGRAM"], "--folder", ".", "plan", *arguments]
     ended = subprocess.run(command, capture_output=True, text=True, timeout=TIME_LIMIT)
     assert (ended.returncode, ended.stderr) == (code, ""), (ended.returncode, ended.stderr[:2000])
     assert ended.stdout.split("\n") == ["#!/bin/bash", "set -e", *lines, ""], ended.stdout[-2000:]
@@ -41,5 +41,26 @@ def check_many_stages():
     expect(records, stages, 0, lines + [f"# {COUNT} set, 0 empty, 0 held, 0 skipped"])
 
 
+def check_many_renames():
+    records = [Record(b"/opt/%d/bin/%d" % (n % 10_000, n), 1, None, NET_RAW) for n in range(COUNT)]
+    renames = [f"--rename=/opt/{n}=/srv/{n}/app" for n in range(10_000)]
+    expect(records, renames, 0, [
+        *(f"setcap cap_net_raw=ep '/srv/{n % 10_000}/app/bin/{n}' # entry {n + 1}" for n in range(COUNT)),
+        f"# {COUNT} set, 0 empty, 0 held, 0 skipped",
+    ])
+
+
+def check_one_joined_path():
+    half = COUNT // 2
+    records = [Record(b"/a", 1, None, NET_RAW)] * half + [Record(b"/b", 2, 0, NET_RAW)] * half
+    inside, outside = (",".join(map(str, range(first, first + half))) for first in (1, half + 1))
+    expect(records, ["--rename", "/a=/b", "/a"], 1, [
+        f"# held '/b' (entries {inside}): disagrees with entries {outside}, outside this plan",
+        "# 0 set, 0 empty, 1 held, 0 skipped",
+    ])
+
+
 check_one_path()
 check_many_stages()
+check_many_renames()
+check_one_joined_path()
