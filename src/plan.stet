@@ -67,9 +67,41 @@ pub fn steps(accepted: [Entry], renamer: Renamer) -> List<Step> {
   })
 }
 
+// The numbers of the table's entries that have this new path, and grant something else.
+pub spec fn dissenting(table: [Entry], renamer: Renamer, path: [u8], grant: Grant) -> [u32] {
+  entries_for(table, renamer, path)
+    .filter(entry => entry.record.mask != grant.mask or entry.record.root_owner != grant.root_owner)
+    .map(entry => entry.record.number)
+}
+
+// True if `step` is `planned`, but held if that's a command that some entry disagrees with.
+pub spec fn is_checked(step: Step, planned: Step, table: [Entry], renamer: Renamer) -> Bool {
+  step.path == planned.path
+    and step.numbers == planned.numbers
+    and if planned.action is :set(grant) and dissenting(table, renamer, step.path, grant).size > 0 {
+      step.action is :held([:disagrees_outside(numbers)])
+        and numbers == dissenting(table, renamer, step.path, grant)
+    } else {
+      step.action == planned.action
+    }
+}
+
+// True unless the step is a command that grants its path something else than one of these entries.
+pub spec fn is_undisputed(step: Step, table: [Entry], renamer: Renamer) -> Bool {
+  every entry in table {
+    if step.action is :set(grant) and renamer.renamed(entry.record.path) == step.path {
+      grant.mask == entry.record.mask and grant.root_owner == entry.record.root_owner
+    }
+  }
+}
+
 // A rename can give a path entries in several stages, and a later stage's command would replace an
 // earlier one's. So this holds each command that any of the whole table's entries disagrees with.
 pub fn hold_contested(take planned: List<Step>, table: [Entry], renamer: Renamer) -> List<Step> {
+  claim result.size == (old planned).size
+  claim every at, step in result { is_checked(step, (old planned)[at], table, renamer) }
+  claim every step in result { is_undisputed(step, table, renamer) }
+
   groups = by_path(table, renamer)
   for edit step in planned {
     :set(grant) = step.action else continue

@@ -137,6 +137,29 @@ pub fn plan_move(verdicts: [Verdict], asked: [Stage], given: Renames) -> Report 
 
 // Returns the steps for `accepted`, which is the part of the table that a plan covers.
 fn plan_steps(verdicts: [Verdict], accepted: [Entry], given: Renames) -> List<Step> {
+  spec table = queries.accepted(verdicts)
+  spec unchecked = plan.steps(accepted, Renamer.new(given))
+  proved require every entry in table {
+    if accepted.any(other => other.record.path == entry.record.path) { accepted.has(entry) }
+  }
+
+  claim result.size == unchecked.size
+  claim every at, step in result {
+    if given.is_empty() {
+      step == unchecked[at]
+    } else {
+      plan.is_checked(step, unchecked[at], table, Renamer.new(given))
+    }
+  }
+
+  // Whatever the stages and the renames, no two steps name the same path, and no command
+  // contradicts an accepted entry anywhere in the table.
+  claim every at in 0..result.size {
+    every earlier in 0..at { result[earlier].path != result[at].path }
+  }
+
+  claim every step in result { plan.is_undisputed(step, table, Renamer.new(given)) }
+
   renamer = Renamer.new(given)
   steps = plan.steps(accepted, renamer)
 
