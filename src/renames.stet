@@ -1,5 +1,6 @@
 // Gives a path the name that it has on the new system.
 
+import ./plan
 import ./stages { Index, Stage, covers, is_at_or_below, top_of }
 
 // One `--rename`'s OLD and NEW, as they were typed. Each follows the rule for a stage.
@@ -79,4 +80,24 @@ pub proof fn longest_old_is_replaced(given: Renames, rename: Rename, path: [u8],
   }
 
   claim Renamer.new(given).renamed(path) == top_of(rename.1) + rest
+}
+
+// A rename doesn't change whether a path is plain, so it can't get a command for one that isn't.
+pub proof fn plainness_is_kept(rename: Rename, rest: [u8]) {
+  require rest.is_empty() or rest[0] == '/'
+  claim plan.has_plain_form(top_of(rename.1) + rest) == plan.has_plain_form(top_of(rename.0) + rest)
+
+  if rest.size > 0 {
+    parts_below(top_of(rename.0), rest)
+    parts_below(top_of(rename.1), rest)
+  }
+}
+
+proof fn parts_below(top: [u8], rest: [u8]) {
+  require top.size > 0, rest.first() == '/'
+  claim (top + rest)[1..].parts('/') == top[1..].parts('/') + rest[1..].parts('/')
+
+  prove (top + rest)[1..] == top[1..] + ['/'] + rest[1..]
+
+  parts_join(top[1..], '/', rest[1..])
 }
