@@ -98,6 +98,4 @@ proof fn parts_below(top: [u8], rest: [u8]) {
   claim (top + rest)[1..].parts('/') == top[1..].parts('/') + rest[1..].parts('/')
 
   prove (top + rest)[1..] == top[1..] + ['/'] + rest[1..]
-
-  parts_join(top[1..], '/', rest[1..])
 }
