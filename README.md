@@ -13,6 +13,7 @@ The old C module in legacy/ loads the table and keeps it open, and the command q
     tmp/main --folder DIR [--table NAME] granting CAPABILITY...   the entries that grant all of these
     tmp/main --folder DIR [--table NAME] audit                    the entries that need attention
     tmp/main --folder DIR [--table NAME] plan [PATH...]           a bash script of setcap commands
+                                         [--rename OLD=NEW]...    for folders that have a new name
 
 The table is the file NAME in DIR, or capabilities.fcap by default. Give it a folder of its own. The
 sandbox refuses a DIR that is /, has your home folder below it, is in /dev, /proc or /sys, or is
@@ -74,7 +75,24 @@ typed with a line break. With the sample table:
   apart from one slash at its end, and gets a warning if it covers no accepted entry. `/opt/mail`
   doesn't cover `/opt//mail/send`, so read the held lines of the whole plan once too.
 - Paths aren't looked up on disk. If two lead to one file, as `/bin/ping` and `/usr/bin/ping` often
-  do, the later command replaces what the earlier one set.
+  do, the later command replaces what the earlier one set. A rename avoids that.
+
+### Folders that have a new name
+
+    tmp/main --folder DIR plan --rename /bin=/usr/bin --rename /opt/mail=/srv/mail
+
+- Where a path is OLD, or begins with OLD and a slash, every kind of line has NEW in place of that
+  beginning. So `/bin/ping` becomes `/usr/bin/ping`, and `/binary` stays. If several OLDs fit, the
+  longest wins, and the result isn't renamed again.
+- The value is split at its first `=`, and each side follows the rule for a PATH. No OLD may be given
+  twice. One that fits no path gets no warning.
+- PATHs and warnings speak of paths as the table has them.
+- **Paths that end up with the same name share one line,** as `/bin/ping` and `/usr/bin/ping` do here.
+  If their entries differ, it's held.
+- **A stage's command is held if an entry outside the stage disagrees with it,** since one stage would
+  otherwise replace what another had set. Give the same renames at every stage. With `plan /bin`:
+
+      # held '/usr/bin/ping' (entry 1): disagrees with entry 3, outside this plan
 
 ## What's proved
 
@@ -100,12 +118,16 @@ section.
   its own path, number and problem. No path can add a column or a line, or print a control
   character or a direction mark. A path of printable ASCII with no backslash is printed as it is.
   That any other path can be told from how it's printed is only tested.
-- **The plan** covers exactly the entries at or below its PATHs, or all if there are none. Each path
-  with a covered accepted entry has one line, in the order of their first ones, with the numbers of
-  just those entries. It's held exactly when a reason applies, with each one that does. A command has
-  the bits and the root owner of every one of its path's accepted entries, and no rejected entry has
-  any part in it. The counts are right. There's a warning for each covered rejected entry, and then
-  for each PATH that covers no accepted one.
+- **Renames.** A path that no OLD fits stays as it is. In any other, the longest OLD that fits is
+  replaced by its NEW, once and only as whole parts at the start, and every byte after it is kept.
+  That never changes whether the path is plain.
+- **The plan** covers exactly the entries at or below its PATHs, or all if there are none. Once they're
+  renamed, each path with a covered accepted entry has one line, in the order of their first ones,
+  with the numbers of just those entries. It's held exactly when a reason applies to those entries,
+  with each one that does, or else when an entry outside the plan disagrees with its command. A
+  command has the bits and the root owner of every accepted entry in the table that ends up with its
+  path, covered or not, and no rejected entry has any part in it. The counts are right. There's a
+  warning for each covered rejected entry, and then for each PATH that covers no accepted one.
 - **The script** has only its first two lines, those commands and comments. No path can start another
   line. A quoted path is one string of printable ASCII that reads back as exactly the path's bytes, by
   the model of bash's quotes in src/bash.stet, and no path with a zero byte gets a command. That bash
@@ -142,8 +164,8 @@ test/faulty_glue.py builds the command around C code that breaks these rules, an
 - **That bash runs the script as it's meant.** test/plan_in_bash.py runs a plan of about 10,000 hostile
   paths, with a stand-in for setcap, and checks each argument and that nothing else ran. No test runs
   the real setcap.
-- **Speed.** test/plan_size.py plans 500,000 entries, on one path and in 10,000 stages. That takes 1 to
-  3 seconds, and the whole script is held in memory.
+- **Speed.** test/plan_size.py plans 500,000 entries, on one path, in 10,000 stages and with 10,000
+  renames. That takes 1 to 3 seconds, and the whole script is held in memory.
 
 test/model.py compares the built command's output, standard error and exit code with a separate
 model, on generated tables, on damaged ones and on one with 200,000 entries. The scripts in test/
