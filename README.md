@@ -96,9 +96,15 @@ typed with a line break. With the sample table:
 
 ## What's proved
 
-The proofs start at the parsed command line and at the answers that come back from C, whatever those
-are. They're about the runs that aren't ended early, as by a closed pipe or a check in the next
-section.
+These rules hold for any command line once it's parsed, and for any answers that come back from C.
+Two gaps apply to all of them:
+
+- They're about runs that finish. A closed pipe or a check in the next section ends a run early, and
+  it isn't proved that nothing else can.
+- Why an entry is rejected or a path is held is proved, but printing those reasons is only tested.
+  That includes that a held line shows all of its reasons, and the bits and numbers inside a reason.
+
+The rules:
 
 - **Names.** Each set bit of a mask decodes to exactly one name, whether it's known or not. No two
   bits share a name, and encoding the names gives back the same mask. A printed list of names has
@@ -110,33 +116,35 @@ section.
   C gives, and `show` judges each that C finds for each path.
 - **Queries.** `granting` prints exactly the accepted entries that have the capabilities, each once
   and in the table's order. `show` prints exactly the accepted ones that C found, for each path in the
-  order asked. `show` has a warning for each rejected entry that it skips, and for a path with no
-  accepted one. `granting` has one with the number of rejected entries, if there are any.
+  order asked. `show` warns of each rejected entry that it skips, and of a path with no accepted one.
+  If any entries are rejected, `granting` warns of how many.
 - **The audit** prints exactly the rejected entries, and the unknown bits of each entry whose version
   is known, each once and in order. Its totals are right.
-- **Lines.** An entry's line has its own path, number, version, owner and names, and a finding's has
-  its own path, number and problem. No path can add a column or a line, or print a control
-  character or a direction mark. A path of printable ASCII with no backslash is printed as it is.
-  That any other path can be told from how it's printed is only tested.
+- **Lines.** A query's line has its entry's path, number, version, owner and capabilities, and an
+  audit's has its entry's path, number and problem. No path can add a column or a line, or print a
+  control character or a mark that changes the text's direction. A path of printable ASCII with no
+  backslash is printed as it is. That other paths are escaped correctly is only tested.
 - **Renames.** A path that no OLD fits stays as it is. In any other, the longest OLD that fits is
   replaced by its NEW, once and only as whole parts at the start, and every byte after it is kept.
   That never changes whether the path is plain.
-- **The plan** covers exactly the entries at or below its PATHs, or all if there are none. Once they're
-  renamed, each path with a covered accepted entry has one line, in the order of their first ones,
-  with the numbers of just those entries. It's held exactly when a reason applies to those entries,
-  with each one that does, or else when an entry outside the plan disagrees with its command. A
-  command has the bits and the root owner of every accepted entry in the table that ends up with its
-  path, covered or not, and no rejected entry has any part in it. The counts are right. There's a
-  warning for each covered rejected entry, and then for each PATH that covers no accepted one.
+- **What a plan covers.** It covers exactly the entries at or below its PATHs, or all if there are none.
+  It warns of each covered entry that's rejected, and then of each PATH that covers no accepted one.
+- **A plan's lines.** After the renames, each path with a covered, accepted entry has exactly one line,
+  which lists just those entries. The lines are in the order of their first entries, and the counts
+  at the end are right.
+- **Held paths.** A path is held exactly when its covered, accepted entries disagree or have an unknown
+  bit, it isn't plain, or an accepted entry outside the plan disagrees with the command it would get.
+- **Commands.** A command has exactly the capabilities and root owner of every accepted entry that ends
+  up with its path, even one outside the plan. No rejected entry has any part in it.
 - **The script** has only its first two lines, those commands and comments. No path can start another
-  line. A quoted path is one string of printable ASCII that reads back as exactly the path's bytes, by
-  the model of bash's quotes in src/bash.stet, and no path with a zero byte gets a command. That bash
-  follows this model is only tested.
+  line, and no path with a zero byte gets a command. Each path is one quoted string of printable
+  ASCII, which stands for exactly the path's bytes by the rules for bash's quotes in src/bash.stet.
+  That bash follows those rules is only tested.
 - **The run** opens one table, by the name that was given. If C refuses it, nothing is printed to
   standard output. The exit code is 2 exactly when the command line or the table is refused or
   writing the answer or a warning fails. Otherwise the output is the answer above and nothing else,
-  each warning is written word for word on a line of its own, and the code is 0 or 1 by the rule
-  under Running it.
+  each warning is written word for word on a line of its own, and the code is 0 or 1 as
+  [Running it](#running-it) says.
 
 ## What's checked as it runs
 
@@ -159,7 +167,7 @@ test/faulty_glue.py builds the command around C code that breaks these rules, an
   refuses it if the two readings differ. test/changing.py changes it between the reads, and
   test/faulty_glue.py overwrites, replaces, empties and removes it before the first query.
 - **The words at each end:** parsing the command line, opening the folder that it names, that the
-  known names are Linux's and are listed lowest bit first, the wording of a reason or an error, and
+  known names are Linux's and are listed lowest bit first, how reasons and errors are printed, and
   that an escaped path in a column or a warning reads back as the same bytes.
 - **That bash runs the script as it's meant.** test/plan_in_bash.py runs a plan of about 10,000 hostile
   paths, with a stand-in for setcap, and checks each argument and that nothing else ran. No test runs
