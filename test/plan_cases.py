@@ -248,6 +248,28 @@ def check_joined_paths():
     ], [warning], paths=["/usr"], renames=renames)
 
 
+def check_checks():
+    records = [
+        Record(b"/bin/ping", 1, None, NET_RAW),
+        Record(b"/opt/idle", 1, None, 0),
+        Record(b"/bin/ping6", 2, 100, SYS_ADMIN),
+        Record(b"/opt//x", 1, None, KILL),
+        Record(b"/opt/it's", 2, 0, CHOWN | KILL),
+        Record(b"/usr/bin/ping", 1, None, NET_RAW),
+    ]
+    expect(records, 1, [
+        r"setcap cap_net_raw=ep '/usr/bin/ping' # entries 1,6",
+        r"# empty '/opt/idle' (entry 2)",
+        r"setcap -n 100 cap_sys_admin=ep '/usr/bin/ping6' # entry 3",
+        r"# held '/opt//x' (entry 4): path isn't plain",
+        r"setcap cap_chown,cap_kill=ep $'/opt/it\x27s' # entry 5",
+        r"setcap -v cap_net_raw=ep '/usr/bin/ping'",
+        r"setcap -v -n 100 cap_sys_admin=ep '/usr/bin/ping6'",
+        r"setcap -v cap_chown,cap_kill=ep $'/opt/it\x27s'",
+        r"# 3 set, 1 empty, 1 held, 0 skipped",
+    ], renames=["/bin=/usr/bin"])
+
+
 check_commands()
 check_held_paths()
 check_rejected_entries()
@@ -256,3 +278,4 @@ check_stages()
 check_renames()
 check_renamed_stages()
 check_joined_paths()
+check_checks()
