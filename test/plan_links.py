@@ -2,6 +2,7 @@
 """Runs plans in real bash, on files that have several names."""
 
 import os
+import random
 import shutil
 import subprocess
 import sys
@@ -49,4 +50,27 @@ def check_ping():
     assert got == (1, ["100 cap_sys_admin=ep"] * 2), got
 
 
+def check_generated_links(rng):
+    """A script exits with 0 exactly when each path with capabilities ends up with its own."""
+    names = {NET_RAW: "cap_net_raw", SYS_ADMIN: "cap_sys_admin"}
+    names[NET_RAW | SYS_ADMIN] = "cap_net_raw,cap_sys_admin"
+    codes = set()
+    for _ in range(200):
+        rows = [
+            (rng.choice("abcd"), rng.choice([None, None, 0, 100]), rng.choice([0, *names]))
+            for _ in range(rng.randint(1, 6))
+        ]
+        code, ended_with = run(rows)
+        is_right = all(
+            has == f"{owner or 0} {names[mask]}=ep"
+            for (_, owner, mask), has in zip(rows, ended_with)
+            if mask != 0
+        )
+        assert code == (0 if is_right else 1), (code, rows, ended_with)
+        codes.add(code)
+
+    assert codes == {0, 1}
+
+
+check_generated_links(random.Random(1))
 check_ping()
