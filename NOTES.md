@@ -24,6 +24,8 @@
 9. Every accepted entry that a plan covers is accounted for on exactly one line.
 10. Whatever bytes a path holds, bash hands setcap exactly those bytes, and runs nothing else.
 11. A rename replaces only whole parts at the start of a path, and keeps every byte after them.
+12. Every command has exactly one check, with the same path, capabilities and owner, and every check
+    comes after the last command. A check isn't a command, and isn't counted.
 
 ## Other rules
 - Entries are never merged. A query shows each of a path's accepted entries by itself, and the audit

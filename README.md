@@ -55,6 +55,8 @@ typed with a line break. With the sample table:
     setcap cap_net_raw=ep '/usr/bin/ping' # entry 1
     setcap cap_net_admin,cap_net_raw=ep '/usr/bin/dumpcap' # entry 2
     # held '/opt/relay' (entry 5): has unknown bits: unknown_bit_47
+    setcap -v cap_net_raw=ep '/usr/bin/ping'
+    setcap -v cap_net_admin,cap_net_raw=ep '/usr/bin/dumpcap'
     # 2 set, 0 empty, 1 held, 1 skipped
     capbridge: /opt/relay: skipped entry 4: version 2 must carry a root owner, but it has none
 
@@ -65,6 +67,14 @@ typed with a line break. With the sample table:
   and has no part that's empty, `.` or `..`.
 - Otherwise it's **empty** if it has no capabilities, and else it gets a command, with `-n OWNER` for
   a root owner above 0. Held and empty lines are comments, so they take nothing away from a file.
+- **Each command has a check,** which is the same command with `-v` first. The checks come after all
+  the paths' lines, in the commands' order, and aren't counted. The script fails at the first file that
+  hasn't ended up with what its command gave it. A failed check undoes nothing, and sees only its own
+  script's commands, so it can't tell that another stage's script has set the same file.
+- A script also stops at a path that's missing or is a symbolic link, since setcap refuses both. The
+  commands before it stay done, and the rest of the script isn't run.
+- A whole script ends with its counts. A copy that was cut short can run in part and exit with 0, so
+  look for that line.
 - A root owner of 4294967295 gets its command, but setcap refuses it, and the script stops there.
 - **Every command says `=ep`,** since the table has no effective or inheritable flags. So each
   capability is permitted and effective as the program starts, and none is inheritable. If a program
@@ -75,7 +85,8 @@ typed with a line break. With the sample table:
   apart from one slash at its end, and gets a warning if it covers no accepted entry. `/opt/mail`
   doesn't cover `/opt//mail/send`, so read the held lines of the whole plan once too.
 - Paths aren't looked up on disk. If two lead to one file, as `/bin/ping` and `/usr/bin/ping` often
-  do, the later command replaces what the earlier one set. A rename avoids that.
+  do, the later command replaces what the earlier one set, and the earlier one's check fails if they
+  differ. A rename avoids that for a folder that's a link.
 
 ### Folders that have a new name
 
@@ -136,10 +147,12 @@ The rules:
   bit, it isn't plain, or an accepted entry outside the plan disagrees with the command it would get.
 - **Commands.** A command has exactly the capabilities and root owner of every accepted entry that ends
   up with its path, even one outside the plan. No rejected entry has any part in it.
-- **The script** has only its first two lines, those commands and comments. No path can start another
-  line, and no path with a zero byte gets a command. Each path is one quoted string of printable
-  ASCII, which stands for exactly the path's bytes by the rules for bash's quotes in src/bash.stet.
-  That bash follows those rules is only tested.
+- **Checks.** Every command has exactly one check, with the same path, capabilities and owner. The
+  checks are in the commands' order, after every path's line and before the counts.
+- **The script** has only its first two lines, those commands, their checks and comments. No path can
+  start another line, and no path with a zero byte gets a command. Each path is one quoted string of
+  printable ASCII, which stands for exactly the path's bytes by the rules for bash's quotes in
+  src/bash.stet. That bash follows those rules is only tested.
 - **The run** opens one table, by the name that was given. If C refuses it, nothing is printed to
   standard output. The exit code is 2 exactly when the command line or the table is refused or
   writing the answer or a warning fails. Otherwise the output is the answer above and nothing else,
@@ -170,8 +183,9 @@ test/faulty_glue.py builds the command around C code that breaks these rules, an
   known names are Linux's and are listed lowest bit first, how reasons and errors are printed, and
   that an escaped path in a column or a warning reads back as the same bytes.
 - **That bash runs the script as it's meant.** test/plan_in_bash.py runs a plan of about 10,000 hostile
-  paths, with a stand-in for setcap, and checks each argument and that nothing else ran. No test runs
-  the real setcap.
+  paths, with a stand-in for setcap, and checks each argument and that nothing else ran.
+  test/plan_links.py runs plans on hard links, and sees each fail exactly when a path ends up with
+  another's capabilities or owner. No test runs the real setcap.
 - **Speed.** test/plan_size.py plans 500,000 entries, on one path, in 10,000 stages and with 10,000
   renames. That takes 1 to 3 seconds, and the whole script is held in memory.
 

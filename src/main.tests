@@ -93,6 +93,8 @@ test "the plan sets what's clear, holds what isn't, and warns of what's rejected
     setcap cap_net_raw=ep '/usr/bin/ping' # entry 1
     setcap cap_net_admin,cap_net_raw=ep '/usr/bin/dumpcap' # entry 2
     # held '/opt/relay' (entry 5): has unknown bits: unknown_bit_47
+    setcap -v cap_net_raw=ep '/usr/bin/ping'
+    setcap -v cap_net_admin,cap_net_raw=ep '/usr/bin/dumpcap'
     # 2 set, 0 empty, 1 held, 3 skipped
 
     """
@@ -116,6 +118,7 @@ test "stages with no accepted entry are warned of last, as they were typed" with
     #!/bin/bash
     set -e
     setcap cap_net_raw=ep '/usr/bin/ping' # entry 1
+    setcap -v cap_net_raw=ep '/usr/bin/ping'
     # 1 set, 0 empty, 0 held, 1 skipped
 
     """

@@ -7,7 +7,7 @@ import ./audit { Finding }
 import ./bash
 import ./capabilities { Capability }
 import ./entries { Entry, Reason, Rejection, Verdict }
-import ./plan { Hold, Step }
+import ./plan { Grant, Hold, Step }
 import ./queries
 import ./renames { Renamer, Renames }
 import ./stages { Stage }
@@ -206,6 +206,7 @@ fn script(steps: [Step], skipped: Int) -> Text {
   claim result.bytes
     == "#!/bin/bash\nset -e\n".bytes
       + steps.flat_map(step => step_line(step).bytes)
+      + steps.flat_map(step => check_line(step).bytes)
       + counts_line(steps, skipped)
 
   var text = "#!/bin/bash\nset -e\n"
@@ -214,6 +215,15 @@ fn script(steps: [Step], skipped: Int) -> Text {
       == "#!/bin/bash\nset -e\n".bytes + steps[..done].flat_map(earlier => step_line(earlier).bytes)
 
     text.add(step_line(step))
+  }
+
+  // Two paths may be one file, so a check has to wait until no command can replace what it saw.
+  spec before_checks = text
+  for done, step in steps {
+    invariant text.bytes
+      == before_checks.bytes + steps[..done].flat_map(earlier => check_line(earlier).bytes)
+
+    text.add(check_line(step))
   }
 
   set = steps.count(step => step.action is :set(_))
@@ -242,14 +252,32 @@ fn step_line(step: Step) -> Text {
   path = bash.quote(step.path)
   source = cite(step.numbers)
   match step.action {
-    :set(grant) => {
-      // setcap refuses an owner of 0.
-      owner = if grant.root_owner is some(id) and id > 0 { "-n {id} " } else { "" }
-      "setcap {owner}{names(grant.mask)}=ep {path} # {source}\n"
-    }
+    :set(grant) => "setcap {grant_arguments(grant)} {path} # {source}\n"
     :empty => "# empty {path} ({source})\n"
     :held(holds) => "# held {path} ({source}): {explain_holds(holds)}\n"
   }
+}
+
+// Returns nothing unless the step is a command.
+fn check_line(step: Step) -> Text {
+  spec word = bash.quote(step.path)
+  claim match step.action {
+    :set(grant) => if grant.root_owner is some(id) and id != 0 {
+      result == "setcap -v -n {id} {names(grant.mask)}=ep {word}\n"
+    } else {
+      result == "setcap -v {names(grant.mask)}=ep {word}\n"
+    }
+    :empty | :held(_) => result == ""
+  }
+
+  :set(grant) = step.action else return ""
+  "setcap -v {grant_arguments(grant)} {bash.quote(step.path)}\n"
+}
+
+fn grant_arguments(grant: Grant) -> Text {
+  // setcap refuses an owner of 0.
+  owner = if grant.root_owner is some(id) and id > 0 { "-n {id} " } else { "" }
+  "{owner}{names(grant.mask)}=ep"
 }
 
 fn cite(numbers: [u32]) -> Text {

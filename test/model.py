@@ -182,7 +182,9 @@ def plan(records, stages, renames=()):
         if not any(is_accepted(record) and covers(stage, record.path) for record in records):
             warnings.append(f"{printed(stage)}: no accepted entry")
 
-    lines = ["#!/bin/bash\n", "set -e\n", *(line for _, line in planned), totals]
+    commands = [line.rpartition(" # ")[0] for form, line in planned if form == "set"]
+    checks = [command.replace("setcap", "setcap -v", 1) + "\n" for command in commands]
+    lines = ["#!/bin/bash\n", "set -e\n", *(line for _, line in planned), *checks, totals]
     return outcome(1 if "held" in forms or warnings else 0, lines, warnings)
 
 

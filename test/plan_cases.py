@@ -40,6 +40,9 @@ def check_commands():
         "setcap -n 100 cap_net_admin,cap_net_raw=ep '/opt/relay' # entries 2,5",
         "# empty '/opt/idle' (entry 3)",
         "setcap cap_chown,cap_net_raw,cap_checkpoint_restore=ep '/usr/bin/dumpcap' # entry 4",
+        "setcap -v cap_net_raw=ep '/usr/bin/ping'",
+        "setcap -v -n 100 cap_net_admin,cap_net_raw=ep '/opt/relay'",
+        "setcap -v cap_chown,cap_net_raw,cap_checkpoint_restore=ep '/usr/bin/dumpcap'",
         "# 3 set, 1 empty, 0 held, 0 skipped",
     ])
     expect([], 0, ["# 0 set, 0 empty, 0 held, 0 skipped"])
@@ -73,6 +76,8 @@ def check_held_paths():
         "# held '' (entry 11): path isn't plain",
         "# held '/f/' (entry 12): path isn't plain",
         "setcap -n 65536 cap_kill=ep '/g/...' # entry 13",
+        "setcap -v cap_net_raw=ep '/bin/ping'",
+        "setcap -v -n 65536 cap_kill=ep '/g/...'",
         "# 2 set, 0 empty, 8 held, 0 skipped",
     ])
 
@@ -88,6 +93,8 @@ def check_rejected_entries():
     expect(records, 1, [
         "setcap cap_net_raw=ep '/usr/bin/ping' # entry 3",
         "setcap cap_net_bind_service=ep '/opt/relay' # entry 4",
+        "setcap -v cap_net_raw=ep '/usr/bin/ping'",
+        "setcap -v cap_net_bind_service=ep '/opt/relay'",
         "# 2 set, 0 empty, 0 held, 3 skipped",
     ], [
         "/opt/relay: skipped entry 1: version 2 must carry a root owner, but it has none",
@@ -114,6 +121,11 @@ def check_quoting():
         r"setcap cap_kill=ep $'/opt/caf\xc3\xa9' # entry 5",
         r"# empty $'/opt/b\x0aecho hi' (entry 6)",
         r"# held $'/opt/c\x00d' (entry 7): path isn't plain",
+        r"setcap -v cap_kill=ep '/opt/my app/$(id);*'",
+        r"setcap -v cap_kill=ep $'/opt/it\x27s'",
+        r"setcap -v cap_kill=ep $'/opt/a\x0aecho hi'",
+        r"setcap -v cap_kill=ep $'/opt/a\x5cx41'",
+        r"setcap -v cap_kill=ep $'/opt/caf\xc3\xa9'",
         r"# 5 set, 1 empty, 1 held, 0 skipped",
     ])
 
@@ -130,11 +142,15 @@ def check_stages():
         "setcap cap_net_bind_service=ep '/srv/web' # entry 1",
         "setcap cap_setgid=ep '/opt/mail/bin/send' # entry 2",
         "setcap -n 100 cap_chown=ep '/opt/mail/bin/queue' # entry 5",
+        "setcap -v cap_net_bind_service=ep '/srv/web'",
+        "setcap -v cap_setgid=ep '/opt/mail/bin/send'",
+        "setcap -v -n 100 cap_chown=ep '/opt/mail/bin/queue'",
         "# 3 set, 0 empty, 0 held, 0 skipped",
     ], paths=["/opt/mail/", "/srv/web", "/opt/mail/bin"])
 
     expect(records, 1, [
         "setcap cap_net_bind_service=ep '/srv/web' # entry 1",
+        "setcap -v cap_net_bind_service=ep '/srv/web'",
         "# 1 set, 0 empty, 0 held, 1 skipped",
     ], [
         "/opt/old/tool: skipped entry 4: version 2 must carry a root owner, but it has none",
@@ -157,6 +173,10 @@ def check_renames():
         "setcap cap_kill=ep '/binary' # entry 2",
         "setcap -n 100 cap_setgid=ep '/srv/mail/bin/send' # entry 3",
         "setcap cap_chown=ep '/opt/bin/tool' # entry 4",
+        "setcap -v cap_net_raw=ep '/usr/bin/ping'",
+        "setcap -v cap_kill=ep '/binary'",
+        "setcap -v -n 100 cap_setgid=ep '/srv/mail/bin/send'",
+        "setcap -v cap_chown=ep '/opt/bin/tool'",
         "# 4 set, 0 empty, 0 held, 0 skipped",
     ], renames=["/bin=/usr/bin", "/opt/mail/=/srv/mail/", "/sbin=/usr/sbin"])
 
@@ -171,6 +191,10 @@ def check_renames():
         "setcap cap_net_bind_service=ep '/srv/web' # entry 2",
         "setcap cap_ipc_lock=ep '/data/db/start' # entry 3",
         "setcap cap_net_admin=ep '/usr/sbin/relayd' # entry 4",
+        "setcap -v cap_setgid=ep '/var/mail/send'",
+        "setcap -v cap_net_bind_service=ep '/srv/web'",
+        "setcap -v cap_ipc_lock=ep '/data/db/start'",
+        "setcap -v cap_net_admin=ep '/usr/sbin/relayd'",
         "# 4 set, 0 empty, 0 held, 0 skipped",
     ], renames=["/opt/relay=/usr/sbin/relayd", "/opt=/srv", "/opt/mail=/var/mail", "/srv=/data"])
 
@@ -194,6 +218,9 @@ def check_renames():
         r"setcap cap_kill=ep $'/srv/it\x27s/run' # entry 1",
         r"setcap cap_kill=ep '/srv/cafe/run' # entry 2",
         r"setcap cap_kill=ep '/srv/v=2/run' # entry 3",
+        r"setcap -v cap_kill=ep $'/srv/it\x27s/run'",
+        r"setcap -v cap_kill=ep '/srv/cafe/run'",
+        r"setcap -v cap_kill=ep '/srv/v=2/run'",
         r"# 3 set, 0 empty, 0 held, 0 skipped",
     ], renames=["/opt/a=/srv/it's", "/opt/café=/srv/cafe", "/opt/b=/srv/v=2"])
 
@@ -206,6 +233,7 @@ def check_renamed_stages():
     ]
     expect(records, 1, [
         "setcap cap_setgid=ep '/srv/mail/send' # entry 2",
+        "setcap -v cap_setgid=ep '/srv/mail/send'",
         "# 1 set, 0 empty, 0 held, 1 skipped",
     ], [
         "/opt/mail/old: skipped entry 3: version 2 must carry a root owner, but it has none",
@@ -232,18 +260,21 @@ def check_joined_paths():
     expect(records, 1, [
         "# held '/usr/bin/ping' (entries 1,3): entries disagree",
         "setcap cap_kill=ep '/usr/bin/kill' # entries 2,4",
+        "setcap -v cap_kill=ep '/usr/bin/kill'",
         "# 1 set, 0 empty, 1 held, 1 skipped",
     ], [warning], renames=renames)
 
     expect(records, 1, [
         "# held '/usr/bin/ping' (entry 1): disagrees with entry 3, outside this plan",
         "setcap cap_kill=ep '/usr/bin/kill' # entry 2",
+        "setcap -v cap_kill=ep '/usr/bin/kill'",
         "# 1 set, 0 empty, 1 held, 0 skipped",
     ], paths=["/bin"], renames=renames)
 
     expect(records, 1, [
         "# held '/usr/bin/ping' (entry 3): disagrees with entry 1, outside this plan",
         "setcap cap_kill=ep '/usr/bin/kill' # entry 4",
+        "setcap -v cap_kill=ep '/usr/bin/kill'",
         "# 1 set, 0 empty, 1 held, 1 skipped",
     ], [warning], paths=["/usr"], renames=renames)
 

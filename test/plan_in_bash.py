@@ -45,6 +45,7 @@ def check(locale, paths):
         records.append(Record(b"/" + path, 1, None, NET_RAW))
         records.append(Record(b"/b" + path[2:], 1, None, 0))
 
+    calls += [[b"-v", *call] for call in calls]
     records.append(Record(b"/a\0\nid", 1, None, NET_RAW))
     Path("capabilities.fcap").write_bytes(pack(records))
     planned = subprocess.run([os.environ["PROGRAM"], "--folder", ".", "plan"], capture_output=True)

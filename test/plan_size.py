@@ -25,6 +25,7 @@ def check_one_path():
     numbers = ",".join(map(str, range(1, COUNT + 1)))
     expect([Record(b"/a", 1, None, NET_RAW)] * COUNT, [], 0, [
         f"setcap cap_net_raw=ep '/a' # entries {numbers}",
+        "setcap -v cap_net_raw=ep '/a'",
         "# 1 set, 0 empty, 0 held, 0 skipped",
     ])
     expect([Record(b"/a", 2, n, n) for n in range(COUNT)], [], 1, [
@@ -37,6 +38,7 @@ def check_many_stages():
     paths = [f"/opt/{n % 10_000}/bin/{n}" for n in range(COUNT)]
     records = [Record(path.encode(), 1, None, NET_RAW) for path in paths]
     lines = [f"setcap cap_net_raw=ep '{path}' # entry {n}" for n, path in enumerate(paths, 1)]
+    lines += [f"setcap -v cap_net_raw=ep '{path}'" for path in paths]
     stages = [f"/opt/{n}/" for n in range(10_000)]
     expect(records, stages, 0, lines + [f"# {COUNT} set, 0 empty, 0 held, 0 skipped"])
 
@@ -46,6 +48,7 @@ def check_many_renames():
     renames = [f"--rename=/opt/{n}=/srv/{n}/app" for n in range(10_000)]
     expect(records, renames, 0, [
         *(f"setcap cap_net_raw=ep '/srv/{n % 10_000}/app/bin/{n}' # entry {n + 1}" for n in range(COUNT)),
+        *(f"setcap -v cap_net_raw=ep '/srv/{n % 10_000}/app/bin/{n}'" for n in range(COUNT)),
         f"# {COUNT} set, 0 empty, 0 held, 0 skipped",
     ])
 
