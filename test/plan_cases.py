@@ -301,6 +301,39 @@ def check_checks():
     ], renames=["/bin=/usr/bin"])
 
 
+def check_invalid_owner():
+    records = [Record(b"/a", 2, 4294967295, KILL), Record(b"/b", 1, None, KILL)]
+    expect(records, 1, [
+        "# held '/a' (entry 1): root owner is invalid",
+        "setcap cap_kill=ep '/b' # entry 2",
+        "setcap -v cap_kill=ep '/b'",
+        "# 1 set, 0 empty, 1 held, 0 skipped",
+    ])
+
+    records = [
+        Record(b"/highest", 2, 4294967294, KILL),
+        Record(b"/idle", 2, 4294967295, 0),
+        Record(b"all", 2, 7, 1 << 41),
+        Record(b"all", 2, 4294967295, KILL),
+        Record(b"/highest", 1, 4294967295, KILL),
+    ]
+    expect(records, 1, [
+        "setcap -n 4294967294 cap_kill=ep '/highest' # entry 1",
+        "# held '/idle' (entry 2): root owner is invalid",
+        "# held 'all' (entries 3,4): entries disagree; has unknown bits: unknown_bit_41; "
+        "path isn't plain; root owner is invalid",
+        "setcap -v -n 4294967294 cap_kill=ep '/highest'",
+        "# 1 set, 0 empty, 2 held, 1 skipped",
+    ], ["/highest: skipped entry 5: version 1 must carry no root owner, but it has 4294967295"])
+
+    # An entry outside the plan only disagrees, whatever its owner.
+    records = [Record(b"/a", 1, None, KILL), Record(b"/b", 2, 4294967295, KILL)]
+    expect(records, 1, [
+        "# held '/b' (entry 1): disagrees with entry 2, outside this plan",
+        "# 0 set, 0 empty, 1 held, 0 skipped",
+    ], paths=["/a"], renames=["/a=/b"])
+
+
 check_commands()
 check_held_paths()
 check_rejected_entries()
@@ -310,3 +343,4 @@ check_renames()
 check_renamed_stages()
 check_joined_paths()
 check_checks()
+check_invalid_owner()
