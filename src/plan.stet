@@ -31,6 +31,20 @@ pub spec fn paths_of(accepted: [Entry], renamer: Renamer) -> [List<u8>] {
   if earlier.has(path) { earlier } else { earlier + [path] }
 }
 
+// True unless the step is a command that setcap would refuse whatever is on the disk. It needs
+// capabilities that it has names for, one of Linux's user ids, and a path that's passed on whole
+// and isn't an option.
+pub spec fn is_runnable(step: Step) -> Bool {
+  if step.action is :set(grant) {
+    0 < grant.mask < 1 << 41
+      and (grant.root_owner else 0) <= 4_294_967_294
+      and step.path.first() == '/'
+      and not step.path.has(0)
+  } else {
+    true
+  }
+}
+
 // Returns a step for each new path, in the order of their first entries. Paths that are renamed to
 // the same one share a step, since a second command would replace what the first had set.
 pub fn steps(accepted: [Entry], renamer: Renamer) -> List<Step> {
@@ -39,6 +53,8 @@ pub fn steps(accepted: [Entry], renamer: Renamer) -> List<Step> {
     step.numbers == entries_for(accepted, renamer, step.path).map(entry => entry.record.number)
       and is_action_for(step.action, step.path, entries_for(accepted, renamer, step.path))
   }
+
+  claim every step in result { is_runnable(step) }
 
   // No two steps name the same path, and each entry is on the one for its path.
   claim every at in 0..result.size {

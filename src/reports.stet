@@ -159,6 +159,7 @@ fn plan_steps(verdicts: [Verdict], accepted: [Entry], given: Renames) -> List<St
   }
 
   claim every step in result { plan.is_undisputed(step, table, Renamer.new(given)) }
+  claim every step in result { plan.is_runnable(step) }
 
   renamer = Renamer.new(given)
   steps = plan.steps(accepted, renamer)
