@@ -44,10 +44,10 @@
 - A run answers from what the table's file held at one moment, as it was loaded. A file that changes
   during the loading is refused, but one that's renamed over or removed is still answered from.
 - A plan has a line for each path with an accepted entry, in the order of their first accepted entries.
-  The path is held if those entries differ in their bits or root owner, if any has an unknown bit, or if
-  the path isn't plain. Otherwise it's empty if it has no capabilities, and else it gets a command.
-- A command always has `=ep`, and has `-n` only for a root owner above 0. An owner of 4294967295 gets
-  its command too, though setcap refuses it.
+  The path is held if those entries differ in their bits or root owner, if any has an unknown bit, if
+  the path isn't plain, or if any has the root owner 4294967295. It gives each reason, in that order.
+  Otherwise it's empty if it has no capabilities, and else it gets a command.
+- A command always has `=ep`, and has `-n` only for a root owner above 0.
 - A script has a path in single quotes if it's printable ASCII with no single quote or backslash. Any
   other is in `$'…'`, with those two and each byte outside printable ASCII as `\xNN`, in lower case.
 - Given PATHs, a plan covers only the entries at or below them. One slash at a PATH's end is ignored,

@@ -63,8 +63,9 @@ typed with a line break. With the sample table:
 - Each path that has an accepted entry gets one line, with the numbers of all its accepted entries.
   A rejected entry gets only a warning, and is counted as skipped.
 - A path is **held**, for a person to decide, if its entries differ in their bits or root owner, if
-  any has an unknown bit, or if the path isn't plain. A plain path starts with `/`, has no zero byte,
-  and has no part that's empty, `.` or `..`.
+  any has an unknown bit, if the path isn't plain, or if any has the root owner 4294967295, which
+  setcap refuses. A plain path starts with `/`, has no zero byte, and has no part that's empty, `.`
+  or `..`.
 - Otherwise it's **empty** if it has no capabilities, and else it gets a command, with `-n OWNER` for
   a root owner above 0. Held and empty lines are comments, so they take nothing away from a file.
 - **Each command has a check,** which is the same command with `-v` first. The checks come after all
@@ -75,7 +76,6 @@ typed with a line break. With the sample table:
   commands before it stay done, and the rest of the script isn't run.
 - A whole script ends with its counts. A copy that was cut short can run in part and exit with 0, so
   look for that line.
-- A root owner of 4294967295 gets its command, but setcap refuses it, and the script stops there.
 - **Every command says `=ep`,** since the table has no effective or inheritable flags. So each
   capability is permitted and effective as the program starts, and none is inheritable. If a program
   needs other flags, edit its line.
@@ -143,10 +143,12 @@ The rules:
 - **A plan's lines.** After the renames, each path with a covered, accepted entry has exactly one line,
   which lists just those entries. The lines are in the order of their first entries, and the counts
   at the end are right.
-- **Held paths.** A path is held exactly when its covered, accepted entries disagree or have an unknown
-  bit, it isn't plain, or an accepted entry outside the plan disagrees with the command it would get.
+- **Held paths.** A path is held exactly when its covered, accepted entries disagree, one of them has
+  an unknown bit or the root owner 4294967295, it isn't plain, or an accepted entry outside the plan
+  disagrees with the command it would get.
 - **Commands.** A command has exactly the capabilities and root owner of every accepted entry that ends
-  up with its path, even one outside the plan. No rejected entry has any part in it.
+  up with its path, even one outside the plan. No rejected entry has any part in it. It has at least
+  one capability and no unknown bit, its owner isn't 4294967295, and its path starts with `/`.
 - **Checks.** Every command has exactly one check, with the same path, capabilities and owner. The
   checks are in the commands' order, after every path's line and before the counts.
 - **The script** has only its first two lines, those commands, their checks and comments. No path can

@@ -17,6 +17,7 @@ pub type Hold =
   | entries_disagree
   | unknown_bits(u64)
   | path_not_plain
+  | invalid_owner
   | disagrees_outside(List<u32>)  // The numbers are those of entries that the plan doesn't cover.
 
 pub spec fn entries_for(accepted: [Entry], renamer: Renamer, path: [u8]) -> [Entry] {
@@ -172,7 +173,13 @@ pub spec fn holds_due(path: [u8], own: [Entry]) -> [Hold] {
   disagree: [Hold] = if all_agree(own) { [] } else { [:entries_disagree] }
   has_unknown: [Hold] = if unknown == 0 { [] } else { [:unknown_bits(unknown)] }
   not_plain: [Hold] = if has_plain_form(path) { [] } else { [:path_not_plain] }
-  disagree + has_unknown + not_plain
+  invalid: [Hold] = if own.any(entry => entry.record.root_owner == 4_294_967_295) {
+    [:invalid_owner]
+  } else {
+    []
+  }
+
+  disagree + has_unknown + not_plain + invalid
 }
 
 pub spec fn is_action_for(action: Action, path: [u8], own: [Entry]) -> Bool {
@@ -195,6 +202,7 @@ fn decide(path: [u8], own: [Entry]) -> Action {
   if own.any(entry => grant_of(entry) != grant) { holds.push(:entries_disagree) }
   if unknown != 0 { holds.push(:unknown_bits(unknown)) }
   if not is_plain(path) { holds.push(:path_not_plain) }
+  if own.any(has_invalid_owner) { holds.push(:invalid_owner) }
 
   if not holds.is_empty() { return :held(holds) }
   if grant.mask == 0 { :empty } else { :set(grant) }
@@ -203,6 +211,9 @@ fn decide(path: [u8], own: [Entry]) -> Action {
 fn grant_of(entry: Entry) -> Grant {
   Grant { mask: entry.record.mask, root_owner: entry.record.root_owner }
 }
+
+// Linux uses the highest number to mean "no user", so setcap refuses it.
+fn has_invalid_owner(entry: Entry) -> Bool { entry.record.root_owner == u32.max_value() }
 
 fn all_bits(own: [Entry]) -> u64 {
   claim result == any_mask_bits(own)

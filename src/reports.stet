@@ -300,6 +300,7 @@ fn explain_hold(hold: Hold) -> Text {
     :entries_disagree => "entries disagree"
     :unknown_bits(bits) => "has unknown bits: {names(bits)}"
     :path_not_plain => "path isn't plain"
+    :invalid_owner => "root owner is invalid"
     :disagrees_outside(numbers) => "disagrees with {cite(numbers)}, outside this plan"
   }
 }

@@ -127,6 +127,8 @@ def plan_line(path, own, outside):
         reasons.append("has unknown bits: " + ",".join(NAMES[bit] for bit in sorted(unknown)))
     if not is_plain(path):
         reasons.append("path isn't plain")
+    if any(owner == 4294967295 for _, owner in grants):
+        reasons.append("root owner is invalid")
     if reasons:
         return "held", f"# held {quoted(path)} ({source}): {'; '.join(reasons)}\n"
 
@@ -227,7 +229,7 @@ def check_generated_plans(rng):
 
     def record(earlier):
         masks = [0, 1, 1 << 40, rng.getrandbits(41), rng.getrandbits(41), 1 << rng.randrange(64)]
-        owner = rng.choice([None, None, 0, 1, 2**32 - 1])
+        owner = rng.choice([None, None, None, 0, 1, 2**32 - 2, 2**32 - 1])
         fresh = Record(path(), 1 if owner is None else 2, owner, rng.choice(masks))
         other = rng.choice(earlier or [fresh])
         remasked, reowned = other._replace(mask=fresh.mask), other._replace(owner=owner)
