@@ -1,0 +1,96 @@
+#!/usr/bin/env python3
+"""Runs the commands other than `plan` on the owner's examples."""
+
+import os
+import subprocess
+import sys
+from pathlib import Path
+
+sys.dont_write_bytecode = True
+from tables import NET_RAW, SYS_ADMIN, Record, pack
+
+CHOWN, KILL = 1 << 0, 1 << 5
+
+
+def expect(records, arguments, code, lines, warnings=()):
+    Path("capabilities.fcap").write_bytes(pack(records))
+    command = [os.environ["PROGRAM"], "--folder", ".", *arguments]
+    ended = subprocess.run(command, capture_output=True)
+    got = ended.returncode, ended.stdout.decode(), ended.stderr.decode()
+    output = "".join(f"{line}\n" for line in lines)
+    assert got == (code, output, "".join(f"capbridge: {line}\n" for line in warnings)), ascii(got)
+
+
+def check_audit_of_accepted_entries():
+    records = [
+        Record(b"/bin/ping", 1, None, NET_RAW),
+        Record(b"/bin//ping", 1, None, SYS_ADMIN),
+        Record(b"/opt/two", 1, None, KILL),
+        Record(b"/bin/ping\0", 1, None, SYS_ADMIN),
+        Record(b"/opt/two", 1, None, KILL),
+        Record(b"/opt/two", 2, 0, KILL),
+        Record(b"d/../e", 1, None, 1 << 41),
+        Record(b"d/../e", 1, None, 0),
+    ]
+    expect(records, ["audit"], 1, [
+        "/bin//ping\tentry 2\tpath isn't plain",
+        "/opt/two\tentry 3\tentries disagree",
+        "/bin/ping\\x00\tentry 4\tpath isn't plain",
+        "/opt/two\tentry 5\tentries disagree",
+        "/opt/two\tentry 6\tentries disagree",
+        "d/../e\tentry 7\tentries disagree",
+        "d/../e\tentry 7\thas unknown bits: unknown_bit_41",
+        "d/../e\tentry 7\tpath isn't plain",
+        "d/../e\tentry 8\tentries disagree",
+        "d/../e\tentry 8\tpath isn't plain",
+        "8 entries: 8 accepted, 0 rejected",
+    ])
+
+    records = [
+        Record(b"/a", 2, 4294967295, 0),
+        Record(b"/b", 2, 4294967294, KILL),
+        Record(b"c", 2, 4294967295, 1 << 41),
+        Record(b"c", 2, 7, KILL),
+    ]
+    expect(records, ["audit"], 1, [
+        "/a\tentry 1\troot owner is invalid",
+        "c\tentry 3\tentries disagree",
+        "c\tentry 3\thas unknown bits: unknown_bit_41",
+        "c\tentry 3\tpath isn't plain",
+        "c\tentry 3\troot owner is invalid",
+        "c\tentry 4\tentries disagree",
+        "c\tentry 4\tpath isn't plain",
+        "4 entries: 4 accepted, 0 rejected",
+    ])
+
+
+def check_audit_of_rejected_entries():
+    records = [
+        Record(b"/a", 1, None, KILL),
+        Record(b"/a", 2, None, CHOWN),
+        Record(b"/a", 1, None, KILL),
+        Record(b"/b//c", 1, 7, 1 << 41),
+        Record(b"rel", 3, None, KILL),
+    ]
+    expect(records, ["audit"], 1, [
+        "/a\tentry 2\trejected: version 2 must carry a root owner, but it has none",
+        "/b//c\tentry 4\trejected: version 1 must carry no root owner, but it has 7",
+        "/b//c\tentry 4\thas unknown bits: unknown_bit_41",
+        "rel\tentry 5\trejected: version 3 is unknown",
+        "5 entries: 2 accepted, 3 rejected",
+    ])
+
+
+def check_clean_audit():
+    records = [
+        Record(b"/a", 2, 100, KILL),
+        Record(b"/g/...", 1, None, 0),
+        Record(b"/a", 2, 100, KILL),
+        Record(b"/A", 1, None, CHOWN),
+    ]
+    expect(records, ["audit"], 0, ["4 entries: 4 accepted, 0 rejected"])
+
+
+check_audit_of_accepted_entries()
+check_audit_of_rejected_entries()
+check_clean_audit()
