@@ -135,6 +135,12 @@ pub fn plan_move(verdicts: [Verdict], asked: [Stage], given: Renames) -> Report 
   Report { answer, warnings, is_success }
 }
 
+// A clean audit means that the move needs no decision, and the audit fails for nothing else.
+pub proof fn audit_agrees_with_plan(verdicts: [Verdict], given: Renames) {
+  require given.is_empty()
+  claim audit_table(verdicts).is_success == plan_move(verdicts, [], given).is_success
+}
+
 // Returns the steps for `accepted`, which is the part of the table that a plan covers.
 fn plan_steps(verdicts: [Verdict], accepted: [Entry], given: Renames) -> List<Step> {
   spec table = queries.accepted(verdicts)
