@@ -26,10 +26,13 @@
 11. A rename replaces only whole parts at the start of a path, and keeps every byte after them.
 12. Every command has exactly one check, with the same path, capabilities and owner, and every check
     comes after the last command. A check isn't a command, and isn't counted.
+13. The audit exits with 0 exactly when a plan of the whole table, without renames, does.
 
 ## Other rules
-- Entries are never merged. A query shows each of a path's accepted entries by itself, and the audit
-  doesn't flag them.
+- Entries are never merged. A query shows each of a path's accepted entries by itself.
+- The audit gives an accepted entry a line for each reason to hold a path that applies to it, and it
+  stays accepted. `entries disagree` goes on all of the path's accepted entries, even those that match
+  each other. A rejected entry gets only its reason and its unknown bits.
 - An unknown version refuses only its record, whose bits aren't listed.
 - Rejected entries never count, whatever the old system did with them.
 - There's no checksum, so a table whose layout is sound is answered from, even if a bit has flipped or

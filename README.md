@@ -36,6 +36,9 @@ typed with a line break. With the sample table:
 
 - Columns are separated by tabs. In a path, a backslash, a control character or a byte that isn't
   UTF-8 is written as `\xNN`, but `show` takes the real bytes. Warnings go to standard error.
+- The audit lists each rejected entry. It also lists the accepted ones that a
+  [plan](#planning-the-move) would hold, with a line for each of these that applies:
+  `entries disagree`, `has unknown bits: NAMES`, `path isn't plain` and `root owner is invalid`.
 - The format has no checksum, so damage is only noticed if it breaks the layout.
 - Bits 0 to 40 have Linux's names. The rest are `unknown_bit_41` to `unknown_bit_63`, and can be
   asked for by those names. They don't get an entry rejected.
@@ -129,8 +132,10 @@ The rules:
   and in the table's order. `show` prints exactly the accepted ones that C found, for each path in the
   order asked. `show` warns of each rejected entry that it skips, and of a path with no accepted one.
   If any entries are rejected, `granting` warns of how many.
-- **The audit** prints exactly the rejected entries, and the unknown bits of each entry whose version
-  is known, each once and in order. Its totals are right.
+- **The audit** prints exactly the rejected entries, the unknown bits of each entry whose version is
+  known, and each accepted entry whose path's accepted entries disagree, whose path isn't plain or
+  whose root owner is 4294967295. It prints each of those once and in order, and its totals are right.
+  It's clean exactly when a plan of the whole table, without renames, holds nothing and gives no warning.
 - **Lines.** A query's line has its entry's path, number, version, owner and capabilities, and an
   audit's has its entry's path, number and problem. No path can add a column or a line, or print a
   control character or a mark that changes the text's direction. A path of printable ASCII with no
@@ -189,7 +194,8 @@ test/faulty_glue.py builds the command around C code that breaks these rules, an
   test/plan_links.py runs plans on hard links, and sees each fail exactly when a path ends up with
   another's capabilities or owner. No test runs the real setcap.
 - **Speed.** test/plan_size.py plans 500,000 entries, on one path, in 10,000 stages and with 10,000
-  renames. That takes 1 to 3 seconds, and the whole script is held in memory.
+  renames, and audits as many on one path and on separate ones. Each takes a few seconds, and the
+  whole answer is held in memory.
 
 test/model.py compares the built command's output, standard error and exit code with a separate
 model, on generated tables, on damaged ones and on one with 200,000 entries. The scripts in test/

@@ -1,75 +1,118 @@
 // Finds the entries that somebody has to look at before the table is moved.
 
 import ./entries { Reason, Verdict }
+import ./plan
+import ./queries
 
 pub data Finding { number: u32, path: List<u8>, problem: Problem }
-pub type Problem = rejected(Reason) | unknown_bits(u64)
 
-// True if `finding` names this entry, and says something that's really wrong with it.
-spec fn is_about(finding: Finding, verdict: Verdict) -> Bool {
+pub type Problem =
+  | rejected(Reason)
+  | entries_disagree
+  | unknown_bits(u64)
+  | path_not_plain
+  | invalid_owner
+
+// True if `finding` names this entry, and says something that's really wrong with it. Here and
+// below, `is_disputed` says whether the accepted entries that have its path disagree.
+spec fn is_about(finding: Finding, verdict: Verdict, is_disputed: Bool) -> Bool {
   finding.number == verdict.number() and finding.path == verdict.path() and match finding.problem {
     :rejected(reason) => verdict is :rejected(rejection) and rejection.reason == reason
+    :entries_disagree => verdict is :accepted(_) and is_disputed
     :unknown_bits(bits) => bits != 0 and bits == verdict.unknown_bits()
+    :path_not_plain => verdict is :accepted(_) and not plan.has_plain_form(verdict.path())
+    :invalid_owner => verdict is :accepted(entry) and entry.record.root_owner == 4_294_967_295
   }
 }
 
-// What the audit has to list for an entry: why it's rejected, and then its unknown bits.
-pub spec fn findings_due(verdict: Verdict) -> [Finding] {
-  rejected: [Problem] = if verdict is :rejected(rejection) {
-    [:rejected(rejection.reason)]
-  } else {
-    []
+// What the audit has to list for an entry, in the order that it's printed.
+pub spec fn findings_due(verdict: Verdict, is_disputed: Bool) -> [Finding] {
+  unknown = only_if(verdict.unknown_bits() != 0, :unknown_bits(verdict.unknown_bits()))
+  problems = match verdict {
+    :rejected(rejection) => [Problem.rejected(rejection.reason)] + unknown
+    :accepted(entry) => only_if(is_disputed, :entries_disagree)
+      + unknown
+      + only_if(not plan.has_plain_form(entry.record.path), :path_not_plain)
+      + only_if(entry.record.root_owner == 4_294_967_295, :invalid_owner)
   }
 
-  unknown: [Problem] = if verdict.unknown_bits() != 0 {
-    [:unknown_bits(verdict.unknown_bits())]
-  } else {
-    []
-  }
-
-  (rejected + unknown).map(problem => Finding {
-    number: verdict.number(),
-    path: verdict.path(),
-    problem,
-  })
+  problems.map(problem => Finding { number: verdict.number(), path: verdict.path(), problem })
 }
 
-fn findings_for(verdict: Verdict) -> List<Finding> {
-  claim result == findings_due(verdict)
-  claim every finding: Finding { result.has(finding) == is_about(finding, verdict) }
+spec fn only_if(applies: Bool, problem: Problem) -> [Problem] {
+  if applies { [problem] } else { [] }
+}
+
+pub spec fn is_clean(verdict: Verdict, is_disputed: Bool) -> Bool {
+  verdict is :accepted(entry)
+    and not is_disputed
+    and entry.record.mask < 1 << 41
+    and plan.has_plain_form(entry.record.path)
+    and entry.record.root_owner != 4_294_967_295
+}
+
+fn findings_for(verdict: Verdict, is_disputed: Bool) -> List<Finding> {
+  claim result == findings_due(verdict, is_disputed)
+  claim every finding: Finding {
+    result.has(finding) == is_about(finding, verdict, is_disputed)
+  }
+
   claim result.count(finding => finding.problem is :rejected(_))
     == if verdict is :rejected(_) { 1 } else { 0 }
-  claim result.is_empty() == (verdict is :accepted(_) and verdict.unknown_bits() == 0)
+  claim result.is_empty() == is_clean(verdict, is_disputed)
 
-  number = verdict.number()
-  path = verdict.path()
-  var found = List<Finding>()
-  if verdict is :rejected(rejection) {
-    found.push(Finding { number, path, problem: :rejected(rejection.reason) })
+  var problems = List<Problem>()
+  match verdict {
+    :rejected(rejection) => problems.push(:rejected(rejection.reason))
+    :accepted(_) => if is_disputed { problems.push(:entries_disagree) }
   }
 
   bits = verdict.unknown_bits()
-  if bits != 0 {
-    found.push(Finding { number, path, problem: :unknown_bits(bits) })
+  if bits != 0 { problems.push(:unknown_bits(bits)) }
+  if verdict is :accepted(entry) {
+    if not plan.is_plain(entry.record.path) { problems.push(:path_not_plain) }
+    if plan.has_invalid_owner(entry) { problems.push(:invalid_owner) }
   }
 
-  found
+  problems.map(problem => Finding { number: verdict.number(), path: verdict.path(), problem })
+}
+
+pub spec fn has_disputed_path(verdict: Verdict, verdicts: [Verdict]) -> Bool {
+  plan.is_disputed(verdict.path(), queries.accepted_in(verdicts))
 }
 
 pub fn findings(verdicts: [Verdict]) -> List<Finding> {
-  claim result == verdicts.flat_map(verdict => findings_due(verdict))
+  claim result
+    == verdicts.flat_map(verdict => findings_due(verdict, has_disputed_path(verdict, verdicts)))
 
   // Nothing that's wrong is left out, and nothing is made up.
   claim every finding: Finding {
-    result.has(finding) == any verdict in verdicts { is_about(finding, verdict) }
+    result.has(finding) == any verdict in verdicts {
+      is_about(finding, verdict, has_disputed_path(verdict, verdicts))
+    }
   }
 
   claim result.count(finding => finding.problem is :rejected(_))
     == verdicts.count(verdict => verdict is :rejected(_))
   claim result.is_empty()
-    == verdicts.all(verdict => verdict is :accepted(_) and verdict.unknown_bits() == 0)
+    == verdicts.all(verdict => is_clean(verdict, has_disputed_path(verdict, verdicts)))
 
+  disputed = plan.disputed_paths(queries.accepted(verdicts))
   var found = List<Finding>()
-  for verdict in verdicts { found.append(findings_for(verdict)) }
+  for done, verdict in verdicts {
+    invariant every finding: Finding {
+      found.has(finding) == any earlier in verdicts[..done] {
+        is_about(finding, earlier, has_disputed_path(earlier, verdicts))
+      }
+    }
+
+    invariant found.is_empty()
+      == verdicts[..done].all(earlier => is_clean(earlier, has_disputed_path(earlier, verdicts)))
+
+    is_disputed = disputed.has(verdict.path())
+    prove is_disputed == has_disputed_path(verdict, verdicts)
+    found.append(findings_for(verdict, is_disputed))
+  }
+
   found
 }

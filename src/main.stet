@@ -22,9 +22,9 @@ data Options {
 }
 
 type Command =
-  | show(paths: Paths)  // print the capabilities of each path
-  | granting(capabilities: Capabilities)  // list the entries that grant all of these
-  | audit  // list the entries that are rejected or have unknown bits
+  | show(paths: Paths)                     // print the capabilities of each path
+  | granting(capabilities: Capabilities)   // list the entries that grant all of these
+  | audit                                  // list the entries that are rejected or need a decision
   | plan(paths: List<Stage>, PlanOptions)  // print a setcap script for these paths, or for all
 
 data PlanOptions {

@@ -150,18 +150,57 @@ fn by_path(accepted: [Entry], renamer: Renamer) -> Map<List<u8>, List<Entry>> {
   groups
 }
 
+spec fn do_agree(a: Entry, b: Entry) -> Bool {
+  a.record.mask == b.record.mask and a.record.root_owner == b.record.root_owner
+}
+
 spec fn all_agree(own: [Entry]) -> Bool {
   every a in own {
-    every b in own {
-      a.record.mask == b.record.mask and a.record.root_owner == b.record.root_owner
+    every b in own { do_agree(a, b) }
+  }
+}
+
+// True if the entries that have this path, as the table spells it, don't all grant the same.
+pub spec fn is_disputed(path: [u8], table: [Entry]) -> Bool {
+  any a in table {
+    any b in table {
+      a.record.path == path and b.record.path == path and not do_agree(a, b)
     }
   }
+}
+
+pub fn disputed_paths(table: [Entry]) -> Set<List<u8>> {
+  claim every path: List<u8> { result.has(path) == is_disputed(path, table) }
+
+  var first_grants = Map<List<u8>, Grant>(), disputed = Set<List<u8>>()
+  for done, entry in table {
+    invariant every path: List<u8> { disputed.has(path) == is_disputed(path, table[..done]) }
+    invariant every path, first in first_grants {
+      any earlier in table[..done] { earlier.record.path == path and grant_of(earlier) == first }
+    }
+
+    invariant every earlier in table[..done] {
+      first_grants.get(earlier.record.path) == grant_of(earlier)
+        or disputed.has(earlier.record.path)
+    }
+
+    invariant every path in disputed { first_grants.has(path) }
+
+    grant = grant_of(entry)
+    if first_grants.get_or_insert(entry.record.path, grant) != grant {
+      disputed.add(entry.record.path)
+    }
+  }
+
+  disputed
 }
 
 spec fn any_mask_bits(own: [Entry]) -> u64 {
   claim every bit in 0..64 {
     has_bit(result, bit) == any entry in own { has_bit(entry.record.mask, bit) }
   }
+
+  claim (result < 1 << 41) == every entry in own { entry.record.mask < 1 << 41 }
 
   last = own.last() else return 0
   any_mask_bits(own[..own.size - 1]) | last.record.mask
@@ -213,7 +252,7 @@ fn grant_of(entry: Entry) -> Grant {
 }
 
 // Linux uses the highest number to mean "no user", so setcap refuses it.
-fn has_invalid_owner(entry: Entry) -> Bool { entry.record.root_owner == u32.max_value() }
+pub fn has_invalid_owner(entry: Entry) -> Bool { entry.record.root_owner == u32.max_value() }
 
 fn all_bits(own: [Entry]) -> u64 {
   claim result == any_mask_bits(own)

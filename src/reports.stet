@@ -3,7 +3,7 @@
 part proofs/reports
 
 import system
-import ./audit { Finding }
+import ./audit { Finding, has_disputed_path }
 import ./bash
 import ./capabilities { Capability }
 import ./entries { Entry, Reason, Rejection, Verdict }
@@ -99,11 +99,12 @@ spec fn totals_line(verdicts: [Verdict]) -> [u8] {
 }
 
 pub fn audit_table(verdicts: [Verdict]) -> Report {
-  spec due = verdicts.flat_map(verdict => audit.findings_due(verdict))
+  spec due =
+    verdicts.flat_map(verdict => audit.findings_due(verdict, has_disputed_path(verdict, verdicts)))
   claim result.answer.bytes
     == due.flat_map(finding => finding_line(finding).bytes) + totals_line(verdicts)
   claim result.is_success
-    == verdicts.all(verdict => verdict is :accepted(entry) and entry.record.mask < 1 << 41)
+    == verdicts.all(verdict => audit.is_clean(verdict, has_disputed_path(verdict, verdicts)))
   claim result.warnings.is_empty()
 
   findings = audit.findings(verdicts)
@@ -138,7 +139,19 @@ pub fn plan_move(verdicts: [Verdict], asked: [Stage], given: Renames) -> Report 
 // A clean audit means that the move needs no decision, and the audit fails for nothing else.
 pub proof fn audit_agrees_with_plan(verdicts: [Verdict], given: Renames) {
   require given.is_empty()
-  claim audit_table(verdicts).is_success == plan_move(verdicts, [], given).is_success
+  claim if plan_move(verdicts, [], given) returns planned {
+    audit_table(verdicts).is_success == planned.is_success
+  }
+
+  table = queries.accepted(verdicts)
+  prove stages.covered(verdicts, []) == verdicts
+  plan_holds_unless_clean(table, Renamer.new(given))
+  prove audit_table(verdicts).is_success
+    == (verdicts.all(verdict => verdict is :accepted(_))
+      and table.all(entry => is_clean_entry(entry, table)))
+  prove if plan_steps(verdicts, table, given) returns steps {
+    steps == plan.steps(table, Renamer.new(given))
+  }
 }
 
 // Returns the steps for `accepted`, which is the part of the table that a plan covers.
@@ -188,6 +201,8 @@ fn plan_warnings(covered: [Verdict], unmatched: [Stage]) -> List<Text> {
     == skipped
       + unmatched.map(stage => "{printable(system.raw_name_bytes(stage))}: no accepted entry".bytes)
   claim are_single_lines(result)
+  claim result.is_empty()
+    == (covered.all(verdict => verdict is :accepted(_)) and unmatched.is_empty())
 
   var warnings = List<Text>()
   for verdict in covered {
@@ -347,13 +362,19 @@ fn finding_line(finding: Finding) -> Text {
     "entry {finding.number}".bytes,
     match finding.problem {
       :rejected(reason) => "rejected: {explain(reason)}".bytes
+      :entries_disagree => "entries disagree".bytes
       :unknown_bits(bits) => "has unknown bits: {names(bits)}".bytes
+      :path_not_plain => "path isn't plain".bytes
+      :invalid_owner => "root owner is invalid".bytes
     },
   ])
 
   problem = match finding.problem {
     :rejected(reason) => "rejected: {explain(reason)}"
-    :unknown_bits(bits) => "has unknown bits: {names(bits)}"
+    :entries_disagree => explain_hold(:entries_disagree)
+    :unknown_bits(bits) => explain_hold(:unknown_bits(bits))
+    :path_not_plain => explain_hold(:path_not_plain)
+    :invalid_owner => explain_hold(:invalid_owner)
   }
 
   "{printable(finding.path)}\tentry {finding.number}\t{problem}\n"

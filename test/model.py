@@ -81,18 +81,28 @@ def show(records, paths):
     return outcome(code, lines, warnings)
 
 
-def problems(record):
+def problems(record, grants):
+    """`grants` maps a path to the masks and owners of its accepted entries."""
     if not is_accepted(record):
         yield f"rejected: {reason(record)}"
+    if is_accepted(record) and len(grants[record.path]) > 1:
+        yield "entries disagree"
     if record.version in (1, 2) and (unknown := names(record.mask, len(KNOWN))):
         yield f"has unknown bits: {unknown}"
+    if is_accepted(record) and not is_plain(record.path):
+        yield "path isn't plain"
+    if is_accepted(record) and record.owner == 4294967295:
+        yield "root owner is invalid"
 
 
 def audit(records):
+    grants = {}
+    for record in filter(is_accepted, records):
+        grants.setdefault(record.path, set()).add((record.mask, record.owner))
     lines = [
         f"{printed(record.path)}\tentry {number}\t{problem}\n"
         for number, record in enumerate(records, 1)
-        for problem in problems(record)
+        for problem in problems(record, grants)
     ]
     total, accepted = len(records), sum(map(is_accepted, records))
     noun = "entry" if total == 1 else "entries"
@@ -247,6 +257,7 @@ def check_generated_plans(rng):
         stages = [stage(records) for _ in range(rng.randint(0, 3))]
         Path("capabilities.fcap").write_bytes(pack(records))
         expect(["plan", *stages], plan(records, stages))
+        expect(["audit"], audit(records))
 
 
 def check_generated_renames(rng):

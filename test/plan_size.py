@@ -1,5 +1,5 @@
 #!/usr/bin/env python3
-"""Plans tables of 500,000 entries, each of which should take seconds."""
+"""Plans and audits tables of 500,000 entries, each of which should take seconds."""
 
 import os
 import subprocess
@@ -13,12 +13,16 @@ COUNT = 500_000
 TIME_LIMIT = 40  # In seconds. It leaves room for a slow machine, but not for quadratic work.
 
 
-def expect(records, arguments, code, lines):
+def expect_output(records, arguments, code, lines):
     Path("capabilities.fcap").write_bytes(pack(records))
-    command = [os.environ["PROGRAM"], "--folder", ".", "plan", *arguments]
+    command = [os.environ["PROGRAM"], "--folder", ".", *arguments]
     ended = subprocess.run(command, capture_output=True, text=True, timeout=TIME_LIMIT)
     assert (ended.returncode, ended.stderr) == (code, ""), (ended.returncode, ended.stderr[:2000])
-    assert ended.stdout.split("\n") == ["#!/bin/bash", "set -e", *lines, ""], ended.stdout[-2000:]
+    assert ended.stdout.split("\n") == [*lines, ""], ended.stdout[-2000:]
+
+
+def expect(records, arguments, code, lines):
+    expect_output(records, ["plan", *arguments], code, ["#!/bin/bash", "set -e", *lines])
 
 
 def check_one_path():
@@ -63,7 +67,19 @@ def check_one_joined_path():
     ])
 
 
+def check_audits():
+    totals = f"{COUNT} entries: {COUNT} accepted, 0 rejected"
+    same = Record(b"/a", 1, None, NET_RAW)
+    expect_output([same] * COUNT, ["audit"], 0, [totals])
+    expect_output([same._replace(path=b"/%d" % n) for n in range(COUNT)], ["audit"], 0, [totals])
+
+    lines = [f"/a\tentry {n}\tentries disagree" for n in range(1, COUNT + 1)] + [totals]
+    expect_output([same] * (COUNT - 1) + [same._replace(mask=0)], ["audit"], 1, lines)
+    expect_output([Record(b"/a", 2, n, n) for n in range(COUNT)], ["audit"], 1, lines)
+
+
 check_one_path()
 check_many_stages()
 check_many_renames()
 check_one_joined_path()
+check_audits()

@@ -9,3 +9,45 @@ proof fn names_count_as_bits(found: [Capability], capability: Capability) {
     names_count_as_bits(found[..found.size - 1], capability)
   }
 }
+
+spec fn is_clean_entry(entry: Entry, table: [Entry]) -> Bool {
+  audit.is_clean(:accepted(entry), plan.is_disputed(entry.record.path, table))
+}
+
+proof fn path_is_held_unless_clean(entry: Entry, table: [Entry], renamer: Renamer) {
+  spec path = entry.record.path
+  spec own = plan.entries_for(table, renamer, path)
+
+  require every other: List<u8> { renamer.renamed(other) == other }
+  require table.has(entry)
+
+  claim if plan.holds_due(path, own) == [] { is_clean_entry(entry, table) }
+  claim if table.all(other => is_clean_entry(other, table)) { plan.holds_due(path, own) == [] }
+
+  prove every other: Entry {
+    own.has(other) == (table.has(other) and other.record.path == path)
+  }
+
+  prove own.has(entry)
+}
+
+proof fn plan_holds_unless_clean(table: [Entry], renamer: Renamer) {
+  spec steps = plan.steps(table, renamer)
+
+  require every path: List<u8> { renamer.renamed(path) == path }
+
+  claim steps.all(step => step.action is not :held(_))
+    == table.all(entry => is_clean_entry(entry, table))
+
+  prove every entry in table {
+    if steps.all(step => step.action is not :held(_)) { is_clean_entry(entry, table) }
+  } by {
+    path_is_held_unless_clean(entry, table, renamer)
+  }
+
+  prove every step in steps {
+    if table.all(entry => is_clean_entry(entry, table)) { step.action is not :held(_) }
+  } by {
+    path_is_held_unless_clean(plan.entries_for(table, renamer, step.path)[0], table, renamer)
+  }
+}
