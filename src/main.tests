@@ -182,3 +182,25 @@ test "only plan takes a rename" with scenarios {
     expect_wrong("{command} --rename /a=/b", "unknown option --rename")
   }
 }
+
+// Each of these follows expect_run's own --folder.
+test "a second table or folder is refused, in any form and even if it's the same" with scenarios {
+  for arguments in [
+    "--table capabilities.fcap --table empty.fcap audit",
+    "--table empty.fcap --table=empty.fcap audit",
+    "-t capabilities.fcap --table empty.fcap plan",
+    "--table capabilities.fcap -tempty.fcap show /a",
+    "-t empty.fcap granting cap_kill -t empty.fcap",
+  ] {
+    expect_wrong(arguments, "--table was given twice")
+  }
+
+  for arguments in [
+    "--folder testdata audit",
+    "--folder testdata/tables audit",
+    "-d testdata/tables show /a",
+    "plan -d testdata/tables",
+  ] {
+    expect_wrong(arguments, "--folder was given twice")
+  }
+}

@@ -50,6 +50,11 @@ expect_refusal 'No such file' --folder tables --table missing audit
 expect_refusal 'No such file' --folder missing audit
 expect_refusal 'Not a directory' --folder tables/capabilities.fcap audit
 
+# A second table or folder mustn't hide the first.
+cp "$(dirname "$sample")/empty.fcap" tables/
+expect_refusal '--table was given twice' --folder tables --table inside --table empty.fcap audit
+expect_refusal '--folder was given twice' -d tables --folder tables show /usr/bin/ping
+
 # An answer that was lost mustn't pass for one that was given.
 code=0
 "$PROGRAM" --folder tables show /usr/bin/ping > /dev/full 2> err || code=$?
