@@ -15,9 +15,10 @@ The old C module in legacy/ loads the table and keeps it open, and the command q
     tmp/main --folder DIR [--table NAME] plan [PATH...]           a bash script of setcap commands
                                          [--rename OLD=NEW]...    for folders that have a new name
 
-The table is the file NAME in DIR, or capabilities.fcap by default. Give it a folder of its own. The
-sandbox refuses a DIR that is /, has your home folder below it, is in /dev, /proc or /sys, or is
-typed with a line break. With the sample table:
+The table is the file NAME in DIR, or capabilities.fcap by default. A run has one table, so giving
+`--folder` (`-d`) or `--table` (`-t`) twice is a wrong command line, even with the same value. Give the
+table a folder of its own. The sandbox refuses a DIR that is /, has your home folder below it, is in
+/dev, /proc or /sys, or is typed with a line break. With the sample table:
 
     $ tmp/main --folder testdata/tables show /usr/bin/ping
     /usr/bin/ping	entry 1	version 1	cap_net_raw

@@ -159,7 +159,7 @@ fn main() -> u8 {
     }
   }
 
-  options = cli.read<Options>("capbridge") catch e { return cli.report(e) }
+  options = cli.read<Options>("capbridge", reject_repeats: true) catch e { return cli.report(e) }
   folder = grants.readable(options.folder.path())
   table = Table.open(folder, options.table) catch e {
     return report_trouble("can't load {options.folder.text()}/{options.table}: {e.message}")
