@@ -91,6 +91,36 @@ def check_clean_audit():
     expect(records, ["audit"], 0, ["4 entries: 4 accepted, 0 rejected"])
 
 
+def check_invisible_characters():
+    paths = ["/bin/ping\u200b", "/bin/pi\u00adng", "/\ufeffbin/ping", "/bin/ping\U000e0041"]
+    paths += ["/opt/my\u00a0app", "/opt/my app", "/opt/café/日本"]
+    records = [Record(b"/bin/ping", 1, None, NET_RAW)]
+    records += [Record(path.encode(), 1, None, SYS_ADMIN) for path in paths]
+    expect(records, ["granting", "cap_sys_admin"], 0, [
+        "/bin/ping\\xe2\\x80\\x8b\tentry 2\tversion 1\tcap_sys_admin",
+        "/bin/pi\\xc2\\xadng\tentry 3\tversion 1\tcap_sys_admin",
+        "/\\xef\\xbb\\xbfbin/ping\tentry 4\tversion 1\tcap_sys_admin",
+        "/bin/ping\\xf3\\xa0\\x81\\x81\tentry 5\tversion 1\tcap_sys_admin",
+        "/opt/my\\xc2\\xa0app\tentry 6\tversion 1\tcap_sys_admin",
+        "/opt/my app\tentry 7\tversion 1\tcap_sys_admin",
+        "/opt/café/日本\tentry 8\tversion 1\tcap_sys_admin",
+    ])
+
+    ping = "/bin/ping\u200b".encode()
+    expect(records[:2] + [Record(ping, 2, None, KILL)], ["show", ping], 0, [
+        "/bin/ping\\xe2\\x80\\x8b\tentry 2\tversion 1\tcap_sys_admin",
+    ], [
+        r"/bin/ping\xe2\x80\x8b: skipped entry 3: version 2 must carry a root owner, but it has none",
+    ])
+
+    # Errors print paths too: the table's, and one that's typed where the command belongs.
+    expect([], ["--table", "capabilities.fcap\u200b".encode(), "audit"], 2, [], [
+        r"can't load ./capabilities.fcap\xe2\x80\x8b: No such file or directory",
+    ])
+    expect([], [ping], 2, [], [r'unknown command "/bin/ping\xe2\x80\x8b" (see --help)'])
+
+
 check_audit_of_accepted_entries()
 check_audit_of_rejected_entries()
 check_clean_audit()
+check_invisible_characters()
