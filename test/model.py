@@ -22,9 +22,26 @@ PATHS = [b"", b"/a", b"/b", b"/a/", b"/a b", b"/a\0", b"/a\n/b\t", b"/\xff", b"/
 PARTS = [b"a", b"a", b"a", b"ab", b"b", b"b", b"", b".", b"..", b"...", b"'", b"\\", b"\xff", b"\0"]
 
 
+def characters(ranges):
+    ends = [[int(end, 16) for end in part.split("-")] for part in ranges.split()]
+    return {chr(code) for part in ends for code in range(part[0], part[-1] + 1)}
+
+
+INVISIBLE = characters("""00A0 00AD 034F 061C 115F-1160 1680 17B4-17B5 180B-180F 2000-200F 202A-202F
+205F-206F 3000 3164 FE00-FE0F FEFF FFA0 FFF0-FFF8 1BCA0-1BCA3 1D173-1D17A E0000-E0FFF""")
+
+# The others are controls, the backslash, line breaks, and the code points that Python and Stet use
+# for a byte that isn't UTF-8.
+ESCAPED = INVISIBLE | characters("00-1F 7F-9F 5C 2028-2029 DC80-DCFF 10FE80-10FEFF")
+
+
+def as_hex(character):
+    return "".join(f"\\x{byte:02x}" for byte in character.encode(errors="surrogateescape"))
+
+
 def printed(path):
-    """None of the tables here has a valid character outside ASCII."""
-    return "".join(chr(b) if 32 <= b < 127 and b != ord("\\") else f"\\x{b:02x}" for b in path)
+    text = path.decode(errors="surrogateescape")
+    return "".join(as_hex(one) if one in ESCAPED else one for one in text)
 
 
 def names(mask, first_bit=0):
@@ -283,6 +300,32 @@ def check_generated_renames(rng):
         expect(["plan", *options, *stages], plan(records, stages, renames))
 
 
+def check_every_character():
+    """Each goes through every kind of line and warning that has a path."""
+    text = "".join(chr(code) for code in range(1, 0x110000) if not 0xD800 <= code <= 0xDFFF)
+    for start in range(0, len(text), 100_000):
+        part = text[start : start + 100_000]
+        paths = [b"/a" + part[at : at + 5000].encode() for at in range(0, len(part), 5000)]
+        records = [Record(path, version, None, 1 << 41) for path in paths for version in (1, 2)]
+        check_commands(records, paths, [41])
+
+        Path("capabilities.fcap").write_bytes(pack([]))
+        expect(["show", *paths], show([], paths))
+        expect(["plan", *paths], plan([], paths))
+
+
+def check_paths_in_errors():
+    for character in sorted(INVISIBLE):
+        # One of each 256 tag characters is enough here, since each takes three runs.
+        if ord(character) >= 0xE0000 and ord(character) % 256 != 255:
+            continue
+        name, shown = f"é{character}".encode(), f"é{as_hex(character)}"
+        missing = f"can't load ./{shown}: No such file or directory"
+        expect(["--table", name, "audit"], outcome(2, [], [missing]))
+        expect([b"/" + name], outcome(2, [], [f'unknown command "/{shown}" (see --help)']))
+        expect([b"--/" + name], outcome(2, [], [f'unknown option "--/{shown}" (see --help)']))
+
+
 def check_damaged_tables():
     whole = pack(SAMPLE)
     copies = [whole[:size] for size in range(len(whole))] + [whole + b"\0"]
@@ -313,5 +356,7 @@ def check_large_table(rng, count):
 check_generated_tables(random.Random(1))
 check_generated_plans(random.Random(3))
 check_generated_renames(random.Random(4))
+check_every_character()
+check_paths_in_errors()
 check_damaged_tables()
 check_large_table(random.Random(2), 200_000)
