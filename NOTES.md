@@ -1,6 +1,9 @@
 # Notes
 
 ## Open questions
+- **May the sandbox's refusal of a DIR be an exception to rule 14?** If DIR has the home folder below it,
+  or is in /dev, /proc or /sys, Stet's runtime stops the run and prints DIR itself, with any invisible
+  characters as they are. The program doesn't write that message. The run gives no answer, and exits with 2.
 - **What should happen when renames give two paths one name?** With `--rename /bin=/usr/bin`, a table's
   `/bin/ping` and `/usr/bin/ping` would each get a command for `/usr/bin/ping`, which rule 8 forbids. So
   they're one path, with one line: a command if their entries agree, and held if they don't.
@@ -27,6 +30,8 @@
 12. Every command has exactly one check, with the same path, capabilities and owner, and every check
     comes after the last command. A check isn't a command, and isn't counted.
 13. The audit exits with 0 exactly when a plan of the whole table, without renames, does.
+14. No path is printed with one of the invisible characters or odd spaces that README.md lists, whether
+    it's in an answer, a warning or an error.
 
 ## Other rules
 - Entries are never merged. A query shows each of a path's accepted entries by itself.
@@ -41,6 +46,8 @@
   so two paths that lead to one file through a link each get a command, unless a rename joins them.
 - `show` takes a path's real bytes, and not the `\xNN` that it's printed with.
 - Answers print letters outside ASCII as they are. Only a plan's script escapes them.
+- An error writes the listed invisible characters as an answer does, wherever they are in its message.
+  It may leave a backslash or a tab as it is.
 - A root owner of 0 is an owner like any other, and isn't the same as having none.
 - The number in `unknown_bit_47` may be typed with a plus sign or leading zeros.
 - An entry's path and mask never get it rejected, even if they're empty.

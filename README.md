@@ -37,6 +37,11 @@ table a folder of its own. The sandbox refuses a DIR that is /, has your home fo
 
 - Columns are separated by tabs. In a path, a backslash, a control character or a byte that isn't
   UTF-8 is written as `\xNN`, but `show` takes the real bytes. Warnings go to standard error.
+- These invisible characters and odd spaces are also written as `\xNN`: U+00A0, 00AD, 034F, 061C,
+  115F-1160, 1680, 17B4-17B5, 180B-180F, 2000-200F, 202A-202F, 205F-206F, 3000, 3164, FE00-FE0F, FEFF,
+  FFA0, FFF0-FFF8, 1BCA0-1BCA3, 1D173-1D17A and E0000-E0FFF. Errors escape them too, apart from the
+  sandbox's own refusal of a DIR. Letters are printed as they are, and can still look alike, as a
+  Latin and a Cyrillic `a` do.
 - The audit lists each rejected entry. It also lists the accepted ones that a
   [plan](#planning-the-move) would hold, with a line for each of these that applies:
   `entries disagree`, `has unknown bits: NAMES`, `path isn't plain` and `root owner is invalid`.
@@ -139,8 +144,9 @@ The rules:
   It's clean exactly when a plan of the whole table, without renames, holds nothing and gives no warning.
 - **Lines.** A query's line has its entry's path, number, version, owner and capabilities, and an
   audit's has its entry's path, number and problem. No path can add a column or a line, or print a
-  control character or a mark that changes the text's direction. A path of printable ASCII with no
-  backslash is printed as it is. That other paths are escaped correctly is only tested.
+  control character, a mark that changes the text's direction, or a character on the program's list of
+  invisible ones. A path of printable ASCII with no backslash is printed as it is. That the list is the
+  one above, and that other paths are escaped correctly, is only tested.
 - **Renames.** A path that no OLD fits stays as it is. In any other, the longest OLD that fits is
   replaced by its NEW, once and only as whole parts at the start, and every byte after it is kept.
   That never changes whether the path is plain.
@@ -199,5 +205,6 @@ test/faulty_glue.py builds the command around C code that breaks these rules, an
   whole answer is held in memory.
 
 test/model.py compares the built command's output, standard error and exit code with a separate
-model, on generated tables, on damaged ones and on one with 200,000 entries. The scripts in test/
-need python3, bash, and a C compiler that has the two sanitizers.
+model, on generated tables, on damaged ones, on one with 200,000 entries, and on paths that have every
+Unicode character. The scripts in test/ need python3, bash, and a C compiler that has the two
+sanitizers.

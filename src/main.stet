@@ -127,7 +127,7 @@ fn warn(warnings: [Text]) {
 }
 
 fn report_trouble(message: Str) -> u8 {
-  io.report(exit_trouble, "capbridge: {system.unquoted_line(message)}")
+  io.report(exit_trouble, "capbridge: {system.unquoted_line(reports.escape_invisible(message))}")
 }
 
 fn main() -> u8 {
@@ -159,7 +159,11 @@ fn main() -> u8 {
     }
   }
 
-  options = cli.read<Options>("capbridge", reject_repeats: true) catch e { return cli.report(e) }
+  options = cli.read<Options>("capbridge", reject_repeats: true) catch e {
+    // This is what cli.report prints, but that leaves invisible characters in a misplaced path.
+    return report_trouble("{e} (see --help)")
+  }
+
   folder = grants.readable(options.folder.path())
   table = Table.open(folder, options.table) catch e {
     return report_trouble("can't load {options.folder.text()}/{options.table}: {e.message}")
