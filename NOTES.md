@@ -4,12 +4,6 @@
 - **May the sandbox's refusal of a DIR be an exception to rule 14?** If DIR has the home folder below it,
   or is in /dev, /proc or /sys, Stet's runtime stops the run and prints DIR itself, with any invisible
   characters as they are. The program doesn't write that message. The run gives no answer, and exits with 2.
-- **What should happen when renames give two paths one name?** With `--rename /bin=/usr/bin`, a table's
-  `/bin/ping` and `/usr/bin/ping` would each get a command for `/usr/bin/ping`, which rule 8 forbids. So
-  they're one path, with one line: a command if their entries agree, and held if they don't.
-- **And when a stage covers only one of those paths?** Its command could contradict the other path's
-  entries, and the later stage would silently replace what the earlier one set. By rule 8 that command
-  is held instead, and its line names the entries outside the plan that it disagrees with.
 
 ## Rules that must always hold
 1. Each set bit of a mask gets exactly one name, and encoding those names gives back the same bits.
@@ -71,5 +65,8 @@
   be plain. Otherwise, or with no `=`, or with the same OLD twice (even for the same NEW), the command
   line is wrong. The other commands don't take the option.
 - PATHs and warnings speak of paths as the table has them. A rename that fits no path gets no warning.
+- Paths that a rename joins are one path, with one line. It's held if their entries disagree.
+- A stage's command is held if an accepted entry outside the stage disagrees with it, and its line names
+  those entries.
 - An entry that a plan doesn't cover can only turn a command into a held line. It doesn't change an empty
   line or one that's held already, and isn't among a line's own entries.
