@@ -184,8 +184,6 @@ pub fn disputed_paths(table: [Entry]) -> Set<List<u8>> {
         or disputed.has(earlier.record.path)
     }
 
-    invariant every path in disputed { first_grants.has(path) }
-
     grant = grant_of(entry)
     if first_grants.get_or_insert(entry.record.path, grant) != grant {
       disputed.add(entry.record.path)

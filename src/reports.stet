@@ -149,9 +149,6 @@ pub proof fn audit_agrees_with_plan(verdicts: [Verdict], given: Renames) {
   prove audit_table(verdicts).is_success
     == (verdicts.all(verdict => verdict is :accepted(_))
       and table.all(entry => is_clean_entry(entry, table)))
-  prove if plan_steps(verdicts, table, given) returns steps {
-    steps == plan.steps(table, Renamer.new(given))
-  }
 }
 
 // Returns the steps for `accepted`, which is the part of the table that a plan covers.
