@@ -279,6 +279,51 @@ def check_joined_paths():
     ], [warning], paths=["/usr"], renames=renames)
 
 
+def check_three_joined_folders():
+    records = [
+        Record(b"/bin/ping", 1, None, NET_RAW),
+        Record(b"/usr/bin/ping", 1, None, NET_ADMIN),
+        Record(b"/sbin/ping", 2, 0, NET_RAW),
+        Record(b"/usr/bin/kill", 1, None, KILL),
+        Record(b"/bin/kill", 1, None, KILL),
+        Record(b"/sbin/kill", 2, None, SYS_ADMIN),
+        Record(b"/bin/idle", 1, None, 0),
+        Record(b"/usr/bin/idle", 1, None, CHOWN),
+    ]
+    renames = ["/bin=/usr/bin", "/sbin=/usr/bin"]
+    expect(records, 1, [
+        "# held '/usr/bin/ping' (entries 1,2,3): entries disagree",
+        "setcap cap_kill=ep '/usr/bin/kill' # entries 4,5",
+        "# held '/usr/bin/idle' (entries 7,8): entries disagree",
+        "setcap -v cap_kill=ep '/usr/bin/kill'",
+        "# 1 set, 0 empty, 2 held, 1 skipped",
+    ], [
+        "/sbin/kill: skipped entry 6: version 2 must carry a root owner, but it has none",
+    ], renames=renames)
+
+    expect(records, 1, [
+        "# held '/usr/bin/ping' (entry 1): disagrees with entries 2,3, outside this plan",
+        "setcap cap_kill=ep '/usr/bin/kill' # entry 5",
+        "# empty '/usr/bin/idle' (entry 7)",
+        "setcap -v cap_kill=ep '/usr/bin/kill'",
+        "# 1 set, 1 empty, 1 held, 0 skipped",
+    ], paths=["/bin"], renames=renames)
+
+
+def check_swapped_folders():
+    """Entry 1 has the command's path in the table, but no longer once it's renamed."""
+    records = [
+        Record(b"/b/x", 1, None, CHOWN),
+        Record(b"/a/x", 2, 7, KILL),
+        Record(b"/ab", 1, None, SETGID),
+    ]
+    expect(records, 1, [
+        "setcap -n 7 cap_kill=ep '/b/x' # entry 2",
+        "setcap -v -n 7 cap_kill=ep '/b/x'",
+        "# 1 set, 0 empty, 0 held, 0 skipped",
+    ], ["/gone: no accepted entry"], paths=["/a/", "/gone"], renames=["/a=/b", "/b=/a"])
+
+
 def check_checks():
     records = [
         Record(b"/bin/ping", 1, None, NET_RAW),
@@ -342,5 +387,7 @@ check_stages()
 check_renames()
 check_renamed_stages()
 check_joined_paths()
+check_three_joined_folders()
+check_swapped_folders()
 check_checks()
 check_invalid_owner()

@@ -7,9 +7,19 @@ import sys
 from pathlib import Path
 
 sys.dont_write_bytecode = True
-from tables import NET_RAW, SYS_ADMIN, Record, pack
+from tables import NET_ADMIN, NET_RAW, SYS_ADMIN, Record, pack
 
 CHOWN, KILL = 1 << 0, 1 << 5
+
+MIXED = [
+    Record(b"/a", 1, None, NET_RAW),
+    Record(b"/b", 2, 0, NET_ADMIN | NET_RAW),
+    Record(b"/c", 1, 9, NET_ADMIN | NET_RAW | SYS_ADMIN),
+    Record(b"/d", 2, 100, NET_ADMIN | NET_RAW | 1 << 62),
+    Record(b"/b", 1, None, 0),
+    Record(b"/e\t\\f\n", 1, None, KILL),
+    Record(b"/c", 4, None, SYS_ADMIN),
+]
 
 
 def expect(records, arguments, code, lines, warnings=()):
@@ -19,6 +29,33 @@ def expect(records, arguments, code, lines, warnings=()):
     got = ended.returncode, ended.stdout.decode(), ended.stderr.decode()
     output = "".join(f"{line}\n" for line in lines)
     assert got == (code, output, "".join(f"capbridge: {line}\n" for line in warnings)), ascii(got)
+
+
+def check_granting():
+    skipped = ["skipped 2 rejected entries, which the audit lists"]
+    expect(MIXED, ["granting", "cap_net_raw", "cap_net_admin", "cap_net_raw"], 0, [
+        "/b\tentry 2\tversion 2, root owner 0\tcap_net_admin,cap_net_raw",
+        "/d\tentry 4\tversion 2, root owner 100\tcap_net_admin,cap_net_raw,unknown_bit_62",
+    ], skipped)
+    expect(MIXED, ["granting", "cap_sys_admin"], 1, [], skipped)
+
+
+def check_show():
+    expect(MIXED, ["show", "/e\t\\f\n", "/c", "/b"], 1, [
+        "/e\\x09\\x5cf\\x0a\tentry 6\tversion 1\tcap_kill",
+        "/b\tentry 2\tversion 2, root owner 0\tcap_net_admin,cap_net_raw",
+        "/b\tentry 5\tversion 1\tnone",
+    ], [
+        "/c: skipped entry 3: version 1 must carry no root owner, but it has 9",
+        "/c: skipped entry 7: version 4 is unknown",
+        "/c: no accepted entry",
+    ])
+
+
+def check_damaged_table():
+    """Neither its own sound entries nor the sound table beside it are answered from."""
+    Path("old").write_bytes(pack(MIXED)[:-1])
+    expect(MIXED, ["--table", "old", "show", "/a"], 2, [], ["can't load ./old: entry 7 is cut short"])
 
 
 def check_audit_of_accepted_entries():
@@ -79,6 +116,10 @@ def check_audit_of_rejected_entries():
         "rel\tentry 5\trejected: version 3 is unknown",
         "5 entries: 2 accepted, 3 rejected",
     ])
+    expect([Record(b"x//y", 0, 7, 1 << 41)], ["audit"], 1, [
+        "x//y\tentry 1\trejected: version 0 is unknown",
+        "1 entry: 0 accepted, 1 rejected",
+    ])
 
 
 def check_clean_audit():
@@ -120,6 +161,9 @@ def check_invisible_characters():
     expect([], [ping], 2, [], [r'unknown command "/bin/ping\xe2\x80\x8b" (see --help)'])
 
 
+check_granting()
+check_show()
+check_damaged_table()
 check_audit_of_accepted_entries()
 check_audit_of_rejected_entries()
 check_clean_audit()
