@@ -8,6 +8,7 @@ import system
 import unix { Stderr }
 import ./capabilities { Capability }
 import ./entries { Verdict }
+import ./escaping
 import ./loader { Table }
 import ./queries
 import ./renames { Renames }
@@ -127,7 +128,7 @@ fn warn(warnings: [Text]) {
 }
 
 fn report_trouble(message: Str) -> u8 {
-  io.report(exit_trouble, "capbridge: {system.unquoted_line(reports.escape_invisible(message))}")
+  io.report(exit_trouble, "capbridge: {system.unquoted_line(escaping.escape_invisible(message))}")
 }
 
 fn main() -> u8 {
