@@ -1,5 +1,9 @@
 // Names the bits of a capability mask, and turns names back into bits.
 
+part proofs/capabilities
+
+import ./escaping { is_one_column }
+
 // The capabilities that the old system knew. They have the same names and bits as Linux's.
 pub table Known          | bit: Bit {
   cap_chown              | 0
@@ -111,6 +115,34 @@ pub fn decode(mask: u64) -> List<Capability> {
   }
 
   found
+}
+
+// Lists the names of a mask's set bits, as they're printed.
+pub fn names(mask: u64) -> Text {
+  claim is_one_column(result)
+  claim if mask == 0 { result == "none" }
+  claim if mask != 0 {
+    result.parts(',') == decode(mask).map(capability => capability.name().bytes)
+  }
+
+  // Whoever splits the text at its commas finds each set bit's name once, and no other bit's.
+  claim every capability: Capability {
+    result.parts(',').count_of(capability.name().bytes)
+      == if has_bit(mask, capability.bit()) { 1 } else { 0 }
+  }
+
+  if mask == 0 { return "none" }
+  decoded = decode(mask)
+  words = decoded.map(capability => capability.name())
+  prove decoded.size > 0
+  prove every capability: Capability {
+    decoded.map(other => other.name().bytes).count_of(capability.name().bytes)
+      == decoded.count(other => other.bit() == capability.bit())
+  } by {
+    names_count_as_bits(decoded, capability)
+  }
+
+  words.join(",")
 }
 
 pub fn encode(capabilities: [Capability]) -> u64 {

@@ -5,7 +5,7 @@ part proofs/reports
 import system
 import ./audit { Finding, has_disputed_path }
 import ./bash
-import ./capabilities { Capability }
+import ./capabilities { Capability, names }
 import ./entries { Entry, Reason, Rejection, Verdict }
 import ./escaping { is_one_column, printable }
 import ./plan { Grant, Hold, Step }
@@ -380,31 +380,4 @@ fn explain(reason: Reason) -> Text {
     :missing_owner => "version 2 must carry a root owner, but it has none"
     :unknown_version(version) => "version {version} is unknown"
   }
-}
-
-fn names(mask: u64) -> Text {
-  claim is_one_column(result)
-  claim if mask == 0 { result == "none" }
-  claim if mask != 0 {
-    result.parts(',') == capabilities.decode(mask).map(capability => capability.name().bytes)
-  }
-
-  // Whoever splits the text at its commas finds each set bit's name once, and no other bit's.
-  claim every capability: Capability {
-    result.parts(',').count_of(capability.name().bytes)
-      == if has_bit(mask, capability.bit()) { 1 } else { 0 }
-  }
-
-  if mask == 0 { return "none" }
-  decoded = capabilities.decode(mask)
-  words = decoded.map(capability => capability.name())
-  prove decoded.size > 0
-  prove every capability: Capability {
-    decoded.map(other => other.name().bytes).count_of(capability.name().bytes)
-      == decoded.count(other => other.bit() == capability.bit())
-  } by {
-    names_count_as_bits(decoded, capability)
-  }
-
-  words.join(",")
 }

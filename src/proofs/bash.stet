@@ -1,3 +1,5 @@
+// Proves that bash reads an escaped path back as the same bytes.
+
 part of bash
 
 spec fn hex_digit(value: Int) -> u8 { "0123456789abcdef".bytes.get(value) else '0' }

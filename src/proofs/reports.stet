@@ -1,15 +1,5 @@
 part of reports
 
-proof fn names_count_as_bits(found: [Capability], capability: Capability) {
-  claim found.map(other => other.name().bytes).count_of(capability.name().bytes)
-    == found.count(other => other.bit() == capability.bit())
-
-  if found.last() is some(last) {
-    capabilities.one_name_for_each_bit(last, capability)
-    names_count_as_bits(found[..found.size - 1], capability)
-  }
-}
-
 spec fn is_clean_entry(entry: Entry, table: [Entry]) -> Bool {
   audit.is_clean(:accepted(entry), plan.is_disputed(entry.record.path, table))
 }
