@@ -4,13 +4,14 @@ part proofs/reports
 
 import system
 import ./audit { Finding, has_disputed_path }
-import ./bash
 import ./capabilities { Capability, names }
-import ./entries { Entry, Reason, Rejection, Verdict }
+import ./entries { Entry, Rejection, Verdict }
 import ./escaping { is_one_column, printable }
-import ./plan { Grant, Hold, Step }
+import ./phrases { entry_noun, explain, explain_hold }
+import ./plan { Step }
 import ./queries
 import ./renames { Renamer, Renames }
+import ./script
 import ./stages { Stage }
 
 // `answer` is for standard output, and `warnings` are for standard error.
@@ -121,7 +122,7 @@ pub fn audit_table(verdicts: [Verdict]) -> Report {
 pub fn plan_move(verdicts: [Verdict], asked: [Stage], given: Renames) -> Report {
   spec in_plan = stages.covered(verdicts, asked)
   spec due = plan_steps(verdicts, queries.accepted(in_plan), given)
-  claim result.answer == script(due, rejected_count(in_plan))
+  claim result.answer == script.write(due, rejected_count(in_plan))
   claim result.warnings
     == plan_warnings(in_plan, stages.unmatched(queries.accepted(in_plan), asked))
   claim are_single_lines(result.warnings)
@@ -131,7 +132,7 @@ pub fn plan_move(verdicts: [Verdict], asked: [Stage], given: Renames) -> Report 
   covered = stages.covered(verdicts, asked)
   accepted = queries.accepted(covered)
   steps = plan_steps(verdicts, accepted, given)
-  answer = script(steps, covered.count(verdict => verdict is :rejected(_)))
+  answer = script.write(steps, covered.count(verdict => verdict is :rejected(_)))
   warnings = plan_warnings(covered, stages.unmatched(accepted, asked))
   is_success = warnings.is_empty() and not steps.any(step => step.action is :held(_))
   Report { answer, warnings, is_success }
@@ -215,119 +216,6 @@ fn plan_warnings(covered: [Verdict], unmatched: [Stage]) -> List<Text> {
   warnings
 }
 
-spec fn counts_line(steps: [Step], skipped: Int) -> [u8] {
-  set = steps.count(step => step.action is :set(_))
-  empty = steps.count(step => step.action is :empty)
-  held = steps.count(step => step.action is :held(_))
-  "# {set} set, {empty} empty, {held} held, {skipped} skipped\n"
-}
-
-fn script(steps: [Step], skipped: Int) -> Text {
-  claim result.bytes
-    == "#!/bin/bash\nset -e\n".bytes
-      + steps.flat_map(step => step_line(step).bytes)
-      + steps.flat_map(step => check_line(step).bytes)
-      + counts_line(steps, skipped)
-
-  var text = "#!/bin/bash\nset -e\n"
-  for done, step in steps {
-    invariant text.bytes
-      == "#!/bin/bash\nset -e\n".bytes + steps[..done].flat_map(earlier => step_line(earlier).bytes)
-
-    text.add(step_line(step))
-  }
-
-  // Two paths may be one file, so a check has to wait until no command can replace what it saw.
-  spec before_checks = text
-  for done, step in steps {
-    invariant text.bytes
-      == before_checks.bytes + steps[..done].flat_map(earlier => check_line(earlier).bytes)
-
-    text.add(check_line(step))
-  }
-
-  set = steps.count(step => step.action is :set(_))
-  empty = steps.count(step => step.action is :empty)
-  held = steps.count(step => step.action is :held(_))
-  text.add("# {set} set, {empty} empty, {held} held, {skipped} skipped\n")
-  text
-}
-
-fn step_line(step: Step) -> Text {
-  spec word = bash.quote(step.path)
-  spec cited = cite(step.numbers)
-  claim match step.action {
-    :set(grant) => if grant.root_owner is some(id) and id != 0 {
-      result == "setcap -n {id} {names(grant.mask)}=ep {word} # {cited}\n"
-    } else {
-      result == "setcap {names(grant.mask)}=ep {word} # {cited}\n"
-    }
-    :empty => result == "# empty {word} ({cited})\n"
-    :held(holds) => result == "# held {word} ({cited}): {explain_holds(holds)}\n"
-  }
-
-  // Nothing in a step can start another line, where bash would run it.
-  claim result.bytes.last() == '\n' and is_one_column(result.bytes[..result.size - 1])
-
-  path = bash.quote(step.path)
-  source = cite(step.numbers)
-  match step.action {
-    :set(grant) => "setcap {grant_arguments(grant)} {path} # {source}\n"
-    :empty => "# empty {path} ({source})\n"
-    :held(holds) => "# held {path} ({source}): {explain_holds(holds)}\n"
-  }
-}
-
-// Returns nothing unless the step is a command.
-fn check_line(step: Step) -> Text {
-  spec word = bash.quote(step.path)
-  claim match step.action {
-    :set(grant) => if grant.root_owner is some(id) and id != 0 {
-      result == "setcap -v -n {id} {names(grant.mask)}=ep {word}\n"
-    } else {
-      result == "setcap -v {names(grant.mask)}=ep {word}\n"
-    }
-    :empty | :held(_) => result == ""
-  }
-
-  :set(grant) = step.action else return ""
-  "setcap -v {grant_arguments(grant)} {bash.quote(step.path)}\n"
-}
-
-fn grant_arguments(grant: Grant) -> Text {
-  // setcap refuses an owner of 0.
-  owner = if grant.root_owner is some(id) and id > 0 { "-n {id} " } else { "" }
-  "{owner}{names(grant.mask)}=ep"
-}
-
-fn cite(numbers: [u32]) -> Text {
-  claim result
-    == "{entry_noun(numbers.size)} ".bytes + numbers.map(number => signed_decimal(number)).join(",")
-  claim is_one_column(result)
-
-  "{entry_noun(numbers.size)} {numbers.map(number => "{number}").join(",")}"
-}
-
-fn explain_holds(holds: [Hold]) -> Text {
-  claim is_one_column(result)
-
-  holds.map(explain_hold).join("; ")
-}
-
-fn explain_hold(hold: Hold) -> Text {
-  match hold {
-    :entries_disagree => "entries disagree"
-    :unknown_bits(bits) => "has unknown bits: {names(bits)}"
-    :path_not_plain => "path isn't plain"
-    :invalid_owner => "root owner is invalid"
-    :disagrees_outside(numbers) => "disagrees with {cite(numbers)}, outside this plan"
-  }
-}
-
-fn entry_noun(count: Int) -> Str {
-  if count == 1 { "entry" } else { "entries" }
-}
-
 // True if `text` is one whole line, and splitting it at its tabs gives just these columns.
 spec fn has_columns(text: [u8], columns: [[u8]]) -> Bool {
   text == columns.join("\t") + "\n" and every column in columns { is_one_column(column) }
@@ -372,12 +260,4 @@ fn finding_line(finding: Finding) -> Text {
   }
 
   "{printable(finding.path)}\tentry {finding.number}\t{problem}\n"
-}
-
-fn explain(reason: Reason) -> Text {
-  match reason {
-    :unexpected_owner(owner) => "version 1 must carry no root owner, but it has {owner}"
-    :missing_owner => "version 2 must carry a root owner, but it has none"
-    :unknown_version(version) => "version {version} is unknown"
-  }
 }
