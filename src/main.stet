@@ -10,6 +10,7 @@ import ./capabilities { Capability }
 import ./entries { Verdict }
 import ./escaping
 import ./loader { Table }
+import ./plan
 import ./queries
 import ./renames { Renames }
 import ./reports { Report }
@@ -95,7 +96,7 @@ fn run(table: Table, command: Command) -> Report {
     }
     :audit => any entries.read_all returned verdicts { result == reports.audit_table(verdicts) }
     :plan(asked, options) => any entries.read_all returned verdicts {
-      result == reports.plan_move(verdicts, asked, options.renames)
+      result == reports.describe_plan(plan.make(verdicts, asked, options.renames))
     }
   }
 
@@ -103,7 +104,9 @@ fn run(table: Table, command: Command) -> Report {
     :show(paths) => show(table, paths)
     :granting(wanted) => reports.granting(entries.read_all(table), wanted)
     :audit => reports.audit_table(entries.read_all(table))
-    :plan(asked, options) => reports.plan_move(entries.read_all(table), asked, options.renames)
+    :plan(asked, options) => {
+      reports.describe_plan(plan.make(entries.read_all(table), asked, options.renames))
+    }
   }
 }
 

@@ -1,9 +1,17 @@
-// Decides what the move does with each path. It's given only Entry values, so a record that was
-// rejected can't change a step.
+// Decides what the move does with each path. Steps are made only from Entry values, so a record
+// that was rejected can't change one.
 
 import ./capabilities
-import ./entries { Entry }
-import ./renames { Renamer }
+import ./entries { Entry, Rejection, Verdict }
+import ./queries
+import ./renames { Renamer, Renames }
+import ./stages { Stage }
+
+pub data Plan {
+  steps: List<Step>,
+  skipped: List<Rejection>,  // The rejected entries that the plan covers.
+  unmatched: List<Stage>,    // The stages that cover no accepted entry.
+}
 
 // One line of the plan, for a path on the new system. `numbers` are those of the accepted entries
 // that have that path once they're renamed.
@@ -19,6 +27,56 @@ pub type Hold =
   | path_not_plain
   | invalid_owner
   | disagrees_outside(List<u32>)  // The numbers are those of entries that the plan doesn't cover.
+
+// Plans the stages that were asked for, or the whole table if there are none.
+pub fn make(verdicts: [Verdict], asked: [Stage], given: Renames) -> Plan {
+  spec in_plan = stages.covered(verdicts, asked)
+  claim result.steps == plan_steps(verdicts, queries.accepted(in_plan), given)
+  claim result.skipped == queries.rejected_in(in_plan)
+  claim result.unmatched == stages.unmatched(queries.accepted(in_plan), asked)
+
+  covered = stages.covered(verdicts, asked)
+  accepted = queries.accepted(covered)
+  Plan {
+    steps: plan_steps(verdicts, accepted, given),
+    skipped: queries.rejected(covered),
+    unmatched: stages.unmatched(accepted, asked),
+  }
+}
+
+// Returns the steps for `accepted`, which is the part of the table that a plan covers.
+fn plan_steps(verdicts: [Verdict], accepted: [Entry], given: Renames) -> List<Step> {
+  spec table = queries.accepted(verdicts)
+  spec unchecked = steps(accepted, Renamer.new(given))
+  proved require every entry in table {
+    if accepted.any(other => other.record.path == entry.record.path) { accepted.has(entry) }
+  }
+
+  claim result.size == unchecked.size
+  claim every at, step in result {
+    if given.is_empty() {
+      step == unchecked[at]
+    } else {
+      is_checked(step, unchecked[at], table, Renamer.new(given))
+    }
+  }
+
+  // Whatever the stages and the renames, no two steps name the same path, and no command
+  // contradicts an accepted entry anywhere in the table.
+  claim every at in 0..result.size {
+    every earlier in 0..at { result[earlier].path != result[at].path }
+  }
+
+  claim every step in result { is_undisputed(step, table, Renamer.new(given)) }
+  claim every step in result { is_runnable(step) }
+
+  renamer = Renamer.new(given)
+  planned = steps(accepted, renamer)
+
+  // Without renames, a plan covers either all of a path's entries or none.
+  if given.is_empty() { return planned }
+  hold_contested(planned, queries.accepted(verdicts), renamer)
+}
 
 pub spec fn entries_for(accepted: [Entry], renamer: Renamer, path: [u8]) -> [Entry] {
   accepted.filter(entry => renamer.renamed(entry.record.path) == path)

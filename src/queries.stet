@@ -2,11 +2,15 @@
 // that was rejected.
 
 import ./capabilities { Capability }
-import ./entries { Entry, Verdict }
+import ./entries { Entry, Rejection, Verdict }
 
 // The accepted entries, each once and in order.
 pub spec fn accepted_in(verdicts: [Verdict]) -> [Entry] {
   verdicts.flat_map(verdict => if verdict is :accepted(entry) { [entry] } else { [] })
+}
+
+pub spec fn rejected_in(verdicts: [Verdict]) -> [Rejection] {
+  verdicts.flat_map(verdict => if verdict is :rejected(rejection) { [rejection] } else { [] })
 }
 
 pub spec fn grants_all(entry: Entry, wanted: [Capability]) -> Bool {
@@ -34,6 +38,20 @@ pub fn accepted(verdicts: [Verdict]) -> List<Entry> {
   claim every entry: Entry { result.has(entry) == verdicts.has(:accepted(entry)) }
 
   verdicts.filter_map(verdict => verdict.entry())
+}
+
+// These are only for warnings and counts.
+pub fn rejected(take verdicts: List<Verdict>) -> List<Rejection> {
+  claim result == rejected_in(old verdicts)
+  claim result.size == (old verdicts).count(verdict => verdict is :rejected(_))
+
+  var found = List<Rejection>()
+  for verdict in take verdicts {
+    :rejected(rejection) = take verdict else continue
+    found.push(rejection)
+  }
+
+  found
 }
 
 // Wherever a rejected entry stands and whatever it holds, the answer is as if it weren't there.

@@ -1,6 +1,5 @@
-// Words what each command prints. Except in a plan, columns are separated by tabs.
-
-part proofs/reports
+// Words each command's answer and warnings, and says whether it succeeded. Except in a plan's
+// script, columns are separated by tabs.
 
 import system
 import ./audit { Finding, has_disputed_path }
@@ -8,9 +7,8 @@ import ./capabilities { Capability, names }
 import ./entries { Entry, Rejection, Verdict }
 import ./escaping { is_one_column, printable }
 import ./phrases { entry_noun, explain, explain_hold }
-import ./plan { Step }
+import ./plan { Plan }
 import ./queries
-import ./renames { Renamer, Renames }
 import ./script
 import ./stages { Stage }
 
@@ -119,96 +117,32 @@ pub fn audit_table(verdicts: [Verdict]) -> Report {
   Report { answer, is_success: findings.is_empty() }
 }
 
-pub fn plan_move(verdicts: [Verdict], asked: [Stage], given: Renames) -> Report {
-  spec in_plan = stages.covered(verdicts, asked)
-  spec due = plan_steps(verdicts, queries.accepted(in_plan), given)
-  claim result.answer == script.write(due, rejected_count(in_plan))
-  claim result.warnings
-    == plan_warnings(in_plan, stages.unmatched(queries.accepted(in_plan), asked))
+pub fn describe_plan(planned: Plan) -> Report {
+  claim result.answer == script.write(planned.steps, planned.skipped.size)
+  claim result.warnings == plan_warnings(planned.skipped, planned.unmatched)
   claim are_single_lines(result.warnings)
   claim result.is_success
-    == (result.warnings.is_empty() and due.all(step => step.action is not :held(_)))
+    == (result.warnings.is_empty() and planned.steps.all(step => step.action is not :held(_)))
 
-  covered = stages.covered(verdicts, asked)
-  accepted = queries.accepted(covered)
-  steps = plan_steps(verdicts, accepted, given)
-  answer = script.write(steps, covered.count(verdict => verdict is :rejected(_)))
-  warnings = plan_warnings(covered, stages.unmatched(accepted, asked))
-  is_success = warnings.is_empty() and not steps.any(step => step.action is :held(_))
+  answer = script.write(planned.steps, planned.skipped.size)
+  warnings = plan_warnings(planned.skipped, planned.unmatched)
+  is_success = warnings.is_empty() and not planned.steps.any(step => step.action is :held(_))
   Report { answer, warnings, is_success }
 }
 
-// A clean audit means that the move needs no decision, and the audit fails for nothing else.
-pub proof fn audit_agrees_with_plan(verdicts: [Verdict], given: Renames) {
-  require given.is_empty()
-  claim if plan_move(verdicts, [], given) returns planned {
-    audit_table(verdicts).is_success == planned.is_success
-  }
-
-  table = queries.accepted(verdicts)
-  prove stages.covered(verdicts, []) == verdicts
-  plan_holds_unless_clean(table, Renamer.new(given))
-  prove audit_table(verdicts).is_success
-    == (verdicts.all(verdict => verdict is :accepted(_))
-      and table.all(entry => is_clean_entry(entry, table)))
-}
-
-// Returns the steps for `accepted`, which is the part of the table that a plan covers.
-fn plan_steps(verdicts: [Verdict], accepted: [Entry], given: Renames) -> List<Step> {
-  spec table = queries.accepted(verdicts)
-  spec unchecked = plan.steps(accepted, Renamer.new(given))
-  proved require every entry in table {
-    if accepted.any(other => other.record.path == entry.record.path) { accepted.has(entry) }
-  }
-
-  claim result.size == unchecked.size
-  claim every at, step in result {
-    if given.is_empty() {
-      step == unchecked[at]
-    } else {
-      plan.is_checked(step, unchecked[at], table, Renamer.new(given))
-    }
-  }
-
-  // Whatever the stages and the renames, no two steps name the same path, and no command
-  // contradicts an accepted entry anywhere in the table.
-  claim every at in 0..result.size {
-    every earlier in 0..at { result[earlier].path != result[at].path }
-  }
-
-  claim every step in result { plan.is_undisputed(step, table, Renamer.new(given)) }
-  claim every step in result { plan.is_runnable(step) }
-
-  renamer = Renamer.new(given)
-  steps = plan.steps(accepted, renamer)
-
-  // Without renames, a plan covers either all of a path's entries or none.
-  if given.is_empty() { return steps }
-  plan.hold_contested(steps, queries.accepted(verdicts), renamer)
-}
-
-fn plan_warnings(covered: [Verdict], unmatched: [Stage]) -> List<Text> {
-  spec skipped = covered.flat_map(verdict => if verdict is :rejected(rejection) {
-    [
-      "{printable(rejection.path)}: skipped entry {rejection.number}: {explain(rejection.reason)}".bytes,
-    ]
-  } else {
-    []
+fn plan_warnings(skipped: [Rejection], unmatched: [Stage]) -> List<Text> {
+  spec for_skipped = skipped.map(rejection => {
+    "{printable(rejection.path)}: skipped entry {rejection.number}: {explain(rejection.reason)}".bytes
   })
 
   claim result
-    == skipped
+    == for_skipped
       + unmatched.map(stage => "{printable(system.raw_name_bytes(stage))}: no accepted entry".bytes)
   claim are_single_lines(result)
-  claim result.is_empty()
-    == (covered.all(verdict => verdict is :accepted(_)) and unmatched.is_empty())
+  claim result.is_empty() == (skipped.is_empty() and unmatched.is_empty())
 
   var warnings = List<Text>()
-  for verdict in covered {
-    :rejected(rejection) = verdict else continue
-    warnings.push(skipped_warning(rejection.path, rejection))
-  }
-
+  for rejection in skipped { warnings.push(skipped_warning(rejection.path, rejection)) }
   for stage in unmatched {
     warnings.push(unmatched_warning(system.raw_name_bytes(stage)))
   }

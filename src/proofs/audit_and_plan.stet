@@ -1,4 +1,27 @@
-part of reports
+// Proves that the audit is clean exactly when a plan of the whole table, without renames, is.
+
+import ../audit
+import ../entries { Entry, Verdict }
+import ../plan
+import ../queries
+import ../renames { Renamer, Renames }
+import ../reports { audit_table, describe_plan }
+import ../stages
+
+// A clean audit means that the move needs no decision, and the audit fails for nothing else.
+pub proof fn audit_agrees_with_plan(verdicts: [Verdict], given: Renames) {
+  require given.is_empty()
+  claim if describe_plan(plan.make(verdicts, [], given)) returns planned {
+    audit_table(verdicts).is_success == planned.is_success
+  }
+
+  table = queries.accepted(verdicts)
+  prove stages.covered(verdicts, []) == verdicts
+  plan_holds_unless_clean(table, Renamer.new(given))
+  prove audit_table(verdicts).is_success
+    == (verdicts.all(verdict => verdict is :accepted(_))
+      and table.all(entry => is_clean_entry(entry, table)))
+}
 
 spec fn is_clean_entry(entry: Entry, table: [Entry]) -> Bool {
   audit.is_clean(:accepted(entry), plan.is_disputed(entry.record.path, table))
