@@ -1,5 +1,6 @@
 // Finds the entries that somebody has to look at before the table is moved.
 
+import ./agreement
 import ./entries { Reason, Verdict }
 import ./plan
 import ./queries
@@ -78,7 +79,7 @@ fn findings_for(verdict: Verdict, is_disputed: Bool) -> List<Finding> {
 }
 
 pub spec fn has_disputed_path(verdict: Verdict, verdicts: [Verdict]) -> Bool {
-  plan.is_disputed(verdict.path(), queries.accepted_in(verdicts))
+  agreement.is_disputed(verdict.path(), queries.accepted_in(verdicts))
 }
 
 pub fn findings(verdicts: [Verdict]) -> List<Finding> {
@@ -97,7 +98,7 @@ pub fn findings(verdicts: [Verdict]) -> List<Finding> {
   claim result.is_empty()
     == verdicts.all(verdict => is_clean(verdict, has_disputed_path(verdict, verdicts)))
 
-  disputed = plan.disputed_paths(queries.accepted(verdicts))
+  disputed = agreement.disputed_paths(queries.accepted(verdicts))
   var found = List<Finding>()
   for done, verdict in verdicts {
     invariant every finding: Finding {

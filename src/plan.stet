@@ -1,6 +1,7 @@
 // Decides what the move does with each path. Steps are made only from Entry values, so a record
 // that was rejected can't change one.
 
+import ./agreement { Grant, all_agree, grant_of }
 import ./capabilities
 import ./entries { Entry, Rejection, Verdict }
 import ./queries
@@ -18,7 +19,6 @@ pub data Plan {
 pub data Step { path: List<u8>, numbers: List<u32>, action: Action }
 
 pub type Action = set(Grant) | empty | held(List<Hold>)
-pub data Grant { mask: u64, root_owner: u32? }
 
 // Why a person has to decide about a path.
 pub type Hold =
@@ -208,49 +208,6 @@ fn by_path(accepted: [Entry], renamer: Renamer) -> Map<List<u8>, List<Entry>> {
   groups
 }
 
-spec fn do_agree(a: Entry, b: Entry) -> Bool {
-  a.record.mask == b.record.mask and a.record.root_owner == b.record.root_owner
-}
-
-spec fn all_agree(own: [Entry]) -> Bool {
-  every a in own {
-    every b in own { do_agree(a, b) }
-  }
-}
-
-// True if the entries that have this path, as the table spells it, don't all grant the same.
-pub spec fn is_disputed(path: [u8], table: [Entry]) -> Bool {
-  any a in table {
-    any b in table {
-      a.record.path == path and b.record.path == path and not do_agree(a, b)
-    }
-  }
-}
-
-pub fn disputed_paths(table: [Entry]) -> Set<List<u8>> {
-  claim every path: List<u8> { result.has(path) == is_disputed(path, table) }
-
-  var first_grants = Map<List<u8>, Grant>(), disputed = Set<List<u8>>()
-  for done, entry in table {
-    invariant every path: List<u8> { disputed.has(path) == is_disputed(path, table[..done]) }
-    invariant every path, first in first_grants {
-      any earlier in table[..done] { earlier.record.path == path and grant_of(earlier) == first }
-    }
-
-    invariant every earlier in table[..done] {
-      first_grants.get(earlier.record.path) == grant_of(earlier)
-        or disputed.has(earlier.record.path)
-    }
-
-    grant = grant_of(entry)
-    if first_grants.get_or_insert(entry.record.path, grant) != grant {
-      disputed.add(entry.record.path)
-    }
-  }
-
-  disputed
-}
-
 spec fn any_mask_bits(own: [Entry]) -> u64 {
   claim every bit in 0..64 {
     has_bit(result, bit) == any entry in own { has_bit(entry.record.mask, bit) }
@@ -301,10 +258,6 @@ fn decide(path: [u8], own: [Entry]) -> Action {
 
   if not holds.is_empty() { return :held(holds) }
   if grant.mask == 0 { :empty } else { :set(grant) }
-}
-
-fn grant_of(entry: Entry) -> Grant {
-  Grant { mask: entry.record.mask, root_owner: entry.record.root_owner }
 }
 
 // Linux uses the highest number to mean "no user", so setcap refuses it.

@@ -1,10 +1,11 @@
 // Writes a plan's steps as a bash script of setcap commands, followed by a check of each.
 
+import ./agreement { Grant }
 import ./bash
 import ./capabilities { names }
 import ./escaping { is_one_column }
 import ./phrases { cite, explain_holds }
-import ./plan { Grant, Step }
+import ./plan { Step }
 
 spec fn counts_line(steps: [Step], skipped: Int) -> [u8] {
   set = steps.count(step => step.action is :set(_))
