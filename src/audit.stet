@@ -2,27 +2,26 @@
 
 import ./agreement
 import ./entries { Reason, Verdict }
+import ./holds { Hold }
 import ./plan
 import ./queries
 
 pub data Finding { number: u32, path: List<u8>, problem: Problem }
 
-pub type Problem =
-  | rejected(Reason)
-  | entries_disagree
-  | unknown_bits(u64)
-  | path_not_plain
-  | invalid_owner
+// Of the reasons to hold a path, a rejected entry can have only its unknown bits.
+pub type Problem = rejected(Reason) | hold(Hold)
 
 // True if `finding` names this entry, and says something that's really wrong with it. Here and
 // below, `is_disputed` says whether the accepted entries that have its path disagree.
 spec fn is_about(finding: Finding, verdict: Verdict, is_disputed: Bool) -> Bool {
   finding.number == verdict.number() and finding.path == verdict.path() and match finding.problem {
     :rejected(reason) => verdict is :rejected(rejection) and rejection.reason == reason
-    :entries_disagree => verdict is :accepted(_) and is_disputed
-    :unknown_bits(bits) => bits != 0 and bits == verdict.unknown_bits()
-    :path_not_plain => verdict is :accepted(_) and not plan.has_plain_form(verdict.path())
-    :invalid_owner => verdict is :accepted(entry) and entry.record.root_owner == 4_294_967_295
+    :hold(:entries_disagree) => verdict is :accepted(_) and is_disputed
+    :hold(:unknown_bits(bits)) => bits != 0 and bits == verdict.unknown_bits()
+    :hold(:path_not_plain) => verdict is :accepted(_) and not plan.has_plain_form(verdict.path())
+    :hold(:invalid_owner) =>
+      verdict is :accepted(entry) and entry.record.root_owner == 4_294_967_295
+    :hold(:disagrees_outside(_)) => false  // No entry is outside an audit.
   }
 }
 
@@ -40,8 +39,8 @@ pub spec fn findings_due(verdict: Verdict, is_disputed: Bool) -> [Finding] {
   problems.map(problem => Finding { number: verdict.number(), path: verdict.path(), problem })
 }
 
-spec fn only_if(applies: Bool, problem: Problem) -> [Problem] {
-  if applies { [problem] } else { [] }
+spec fn only_if(applies: Bool, hold: Hold) -> [Problem] {
+  if applies { [:hold(hold)] } else { [] }
 }
 
 pub spec fn is_clean(verdict: Verdict, is_disputed: Bool) -> Bool {
@@ -65,14 +64,14 @@ fn findings_for(verdict: Verdict, is_disputed: Bool) -> List<Finding> {
   var problems = List<Problem>()
   match verdict {
     :rejected(rejection) => problems.push(:rejected(rejection.reason))
-    :accepted(_) => if is_disputed { problems.push(:entries_disagree) }
+    :accepted(_) => if is_disputed { problems.push(:hold(:entries_disagree)) }
   }
 
   bits = verdict.unknown_bits()
-  if bits != 0 { problems.push(:unknown_bits(bits)) }
+  if bits != 0 { problems.push(:hold(:unknown_bits(bits))) }
   if verdict is :accepted(entry) {
-    if not plan.is_plain(entry.record.path) { problems.push(:path_not_plain) }
-    if plan.has_invalid_owner(entry) { problems.push(:invalid_owner) }
+    if not plan.is_plain(entry.record.path) { problems.push(:hold(:path_not_plain)) }
+    if holds.has_invalid_owner(entry) { problems.push(:hold(:invalid_owner)) }
   }
 
   problems.map(problem => Finding { number: verdict.number(), path: verdict.path(), problem })

@@ -4,7 +4,7 @@
 import ./capabilities { names }
 import ./entries { Reason }
 import ./escaping { is_one_column }
-import ./plan { Hold }
+import ./holds { Hold }
 
 pub fn explain(reason: Reason) -> Text {
   match reason {
@@ -21,6 +21,14 @@ pub fn explain_holds(holds: [Hold]) -> Text {
 }
 
 pub fn explain_hold(hold: Hold) -> Text {
+  claim result == match hold {
+    :entries_disagree => "entries disagree".bytes
+    :unknown_bits(bits) => "has unknown bits: {names(bits)}".bytes
+    :path_not_plain => "path isn't plain".bytes
+    :invalid_owner => "root owner is invalid".bytes
+    :disagrees_outside(numbers) => "disagrees with {cite(numbers)}, outside this plan".bytes
+  }
+
   match hold {
     :entries_disagree => "entries disagree"
     :unknown_bits(bits) => "has unknown bits: {names(bits)}"

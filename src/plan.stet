@@ -1,9 +1,9 @@
 // Decides what the move does with each path. Steps are made only from Entry values, so a record
 // that was rejected can't change one.
 
-import ./agreement { Grant, all_agree, grant_of }
-import ./capabilities
+import ./agreement { Grant, grant_of }
 import ./entries { Entry, Rejection, Verdict }
+import ./holds { Hold, holds_due }
 import ./queries
 import ./renames { Renamer, Renames }
 import ./stages { Stage }
@@ -19,14 +19,6 @@ pub data Plan {
 pub data Step { path: List<u8>, numbers: List<u32>, action: Action }
 
 pub type Action = set(Grant) | empty | held(List<Hold>)
-
-// Why a person has to decide about a path.
-pub type Hold =
-  | entries_disagree
-  | unknown_bits(u64)
-  | path_not_plain
-  | invalid_owner
-  | disagrees_outside(List<u32>)  // The numbers are those of entries that the plan doesn't cover.
 
 // Plans the stages that were asked for, or the whole table if there are none.
 pub fn make(verdicts: [Verdict], asked: [Stage], given: Renames) -> Plan {
@@ -208,35 +200,9 @@ fn by_path(accepted: [Entry], renamer: Renamer) -> Map<List<u8>, List<Entry>> {
   groups
 }
 
-spec fn any_mask_bits(own: [Entry]) -> u64 {
-  claim every bit in 0..64 {
-    has_bit(result, bit) == any entry in own { has_bit(entry.record.mask, bit) }
-  }
-
-  claim (result < 1 << 41) == every entry in own { entry.record.mask < 1 << 41 }
-
-  last = own.last() else return 0
-  any_mask_bits(own[..own.size - 1]) | last.record.mask
-}
-
-// Each reason that applies to a path with these entries, in the order that they're printed.
-pub spec fn holds_due(path: [u8], own: [Entry]) -> [Hold] {
-  unknown = any_mask_bits(own) & 0xffff_fe00_0000_0000
-  disagree: [Hold] = if all_agree(own) { [] } else { [:entries_disagree] }
-  has_unknown: [Hold] = if unknown == 0 { [] } else { [:unknown_bits(unknown)] }
-  not_plain: [Hold] = if has_plain_form(path) { [] } else { [:path_not_plain] }
-  invalid: [Hold] = if own.any(entry => entry.record.root_owner == 4_294_967_295) {
-    [:invalid_owner]
-  } else {
-    []
-  }
-
-  disagree + has_unknown + not_plain + invalid
-}
-
 pub spec fn is_action_for(action: Action, path: [u8], own: [Entry]) -> Bool {
   own.size > 0 and match action {
-    :held(holds) => holds.size > 0 and holds == holds_due(path, own)
+    :held(reasons) => reasons.size > 0 and reasons == holds_due(path, own)
     :empty => holds_due(path, own) == [] and every entry in own { entry.record.mask == 0 }
     :set(grant) => holds_due(path, own) == [] and 0 < grant.mask < 1 << 41 and every entry in own {
       entry.record.mask == grant.mask and entry.record.root_owner == grant.root_owner
@@ -248,27 +214,10 @@ fn decide(path: [u8], own: [Entry]) -> Action {
   require own.size > 0
   claim is_action_for(result, path, own)
 
+  reasons = holds.for_path(path, own)
+  if not reasons.is_empty() { return :held(reasons) }
   grant = grant_of(own[0])
-  unknown = capabilities.unknown_bits(all_bits(own))
-  var holds = List<Hold>()
-  if own.any(entry => grant_of(entry) != grant) { holds.push(:entries_disagree) }
-  if unknown != 0 { holds.push(:unknown_bits(unknown)) }
-  if not is_plain(path) { holds.push(:path_not_plain) }
-  if own.any(has_invalid_owner) { holds.push(:invalid_owner) }
-
-  if not holds.is_empty() { return :held(holds) }
   if grant.mask == 0 { :empty } else { :set(grant) }
-}
-
-// Linux uses the highest number to mean "no user", so setcap refuses it.
-pub fn has_invalid_owner(entry: Entry) -> Bool { entry.record.root_owner == u32.max_value() }
-
-fn all_bits(own: [Entry]) -> u64 {
-  claim result == any_mask_bits(own)
-
-  var bits: u64 = 0
-  for entry in own { bits |= entry.record.mask }
-  bits
 }
 
 pub spec fn has_plain_form(path: [u8]) -> Bool {

@@ -178,19 +178,13 @@ fn finding_line(finding: Finding) -> Text {
     "entry {finding.number}".bytes,
     match finding.problem {
       :rejected(reason) => "rejected: {explain(reason)}".bytes
-      :entries_disagree => "entries disagree".bytes
-      :unknown_bits(bits) => "has unknown bits: {names(bits)}".bytes
-      :path_not_plain => "path isn't plain".bytes
-      :invalid_owner => "root owner is invalid".bytes
+      :hold(hold) => explain_hold(hold).bytes
     },
   ])
 
   problem = match finding.problem {
     :rejected(reason) => "rejected: {explain(reason)}"
-    :entries_disagree => explain_hold(:entries_disagree)
-    :unknown_bits(bits) => explain_hold(:unknown_bits(bits))
-    :path_not_plain => explain_hold(:path_not_plain)
-    :invalid_owner => explain_hold(:invalid_owner)
+    :hold(hold) => explain_hold(hold)
   }
 
   "{printable(finding.path)}\tentry {finding.number}\t{problem}\n"

@@ -3,6 +3,7 @@
 import ../agreement
 import ../audit
 import ../entries { Entry, Verdict }
+import ../holds { holds_due }
 import ../plan
 import ../queries
 import ../renames { Renamer, Renames }
@@ -35,8 +36,8 @@ proof fn path_is_held_unless_clean(entry: Entry, table: [Entry], renamer: Rename
   require every other: List<u8> { renamer.renamed(other) == other }
   require table.has(entry)
 
-  claim if plan.holds_due(path, own) == [] { is_clean_entry(entry, table) }
-  claim if table.all(other => is_clean_entry(other, table)) { plan.holds_due(path, own) == [] }
+  claim if holds_due(path, own) == [] { is_clean_entry(entry, table) }
+  claim if table.all(other => is_clean_entry(other, table)) { holds_due(path, own) == [] }
 
   prove every other: Entry {
     own.has(other) == (table.has(other) and other.record.path == path)
