@@ -12,11 +12,11 @@ pub data Finding { number: u32, path: List<u8>, problem: Problem }
 pub type Problem = rejected(Reason) | hold(Hold)
 
 // True if `finding` names this entry, and says something that's really wrong with it. Here and
-// below, `is_disputed` says whether the accepted entries that have its path disagree.
-spec fn is_about(finding: Finding, verdict: Verdict, is_disputed: Bool) -> Bool {
+// below, `entries_disagree` is said of the accepted entries that have its path.
+spec fn is_about(finding: Finding, verdict: Verdict, entries_disagree: Bool) -> Bool {
   finding.number == verdict.number() and finding.path == verdict.path() and match finding.problem {
     :rejected(reason) => verdict is :rejected(rejection) and rejection.reason == reason
-    :hold(:entries_disagree) => verdict is :accepted(_) and is_disputed
+    :hold(:entries_disagree) => verdict is :accepted(_) and entries_disagree
     :hold(:unknown_bits(bits)) => bits != 0 and bits == verdict.unknown_bits()
     :hold(:path_not_plain) => verdict is :accepted(_) and not plan.has_plain_form(verdict.path())
     :hold(:invalid_owner) =>
@@ -26,11 +26,11 @@ spec fn is_about(finding: Finding, verdict: Verdict, is_disputed: Bool) -> Bool 
 }
 
 // What the audit has to list for an entry, in the order that it's printed.
-pub spec fn findings_due(verdict: Verdict, is_disputed: Bool) -> [Finding] {
+pub spec fn findings_due(verdict: Verdict, entries_disagree: Bool) -> [Finding] {
   unknown = only_if(verdict.unknown_bits() != 0, :unknown_bits(verdict.unknown_bits()))
   problems = match verdict {
     :rejected(rejection) => [Problem.rejected(rejection.reason)] + unknown
-    :accepted(entry) => only_if(is_disputed, :entries_disagree)
+    :accepted(entry) => only_if(entries_disagree, :entries_disagree)
       + unknown
       + only_if(not plan.has_plain_form(entry.record.path), :path_not_plain)
       + only_if(entry.record.root_owner == 4_294_967_295, :invalid_owner)
@@ -43,28 +43,28 @@ spec fn only_if(applies: Bool, hold: Hold) -> [Problem] {
   if applies { [:hold(hold)] } else { [] }
 }
 
-pub spec fn is_clean(verdict: Verdict, is_disputed: Bool) -> Bool {
+pub spec fn is_clean(verdict: Verdict, entries_disagree: Bool) -> Bool {
   verdict is :accepted(entry)
-    and not is_disputed
+    and not entries_disagree
     and entry.record.mask < 1 << 41
     and plan.has_plain_form(entry.record.path)
     and entry.record.root_owner != 4_294_967_295
 }
 
-fn findings_for(verdict: Verdict, is_disputed: Bool) -> List<Finding> {
-  claim result == findings_due(verdict, is_disputed)
+fn findings_for(verdict: Verdict, entries_disagree: Bool) -> List<Finding> {
+  claim result == findings_due(verdict, entries_disagree)
   claim every finding: Finding {
-    result.has(finding) == is_about(finding, verdict, is_disputed)
+    result.has(finding) == is_about(finding, verdict, entries_disagree)
   }
 
   claim result.count(finding => finding.problem is :rejected(_))
     == if verdict is :rejected(_) { 1 } else { 0 }
-  claim result.is_empty() == is_clean(verdict, is_disputed)
+  claim result.is_empty() == is_clean(verdict, entries_disagree)
 
   var problems = List<Problem>()
   match verdict {
     :rejected(rejection) => problems.push(:rejected(rejection.reason))
-    :accepted(_) => if is_disputed { problems.push(:hold(:entries_disagree)) }
+    :accepted(_) => if entries_disagree { problems.push(:hold(:entries_disagree)) }
   }
 
   bits = verdict.unknown_bits()
@@ -77,41 +77,41 @@ fn findings_for(verdict: Verdict, is_disputed: Bool) -> List<Finding> {
   problems.map(problem => Finding { number: verdict.number(), path: verdict.path(), problem })
 }
 
-pub spec fn has_disputed_path(verdict: Verdict, verdicts: [Verdict]) -> Bool {
-  agreement.is_disputed(verdict.path(), queries.accepted_in(verdicts))
+pub spec fn has_disagreeing_path(verdict: Verdict, verdicts: [Verdict]) -> Bool {
+  agreement.entries_disagree(verdict.path(), queries.accepted_in(verdicts))
 }
 
 pub fn findings(verdicts: [Verdict]) -> List<Finding> {
   claim result
-    == verdicts.flat_map(verdict => findings_due(verdict, has_disputed_path(verdict, verdicts)))
+    == verdicts.flat_map(verdict => findings_due(verdict, has_disagreeing_path(verdict, verdicts)))
 
   // Nothing that's wrong is left out, and nothing is made up.
   claim every finding: Finding {
     result.has(finding) == any verdict in verdicts {
-      is_about(finding, verdict, has_disputed_path(verdict, verdicts))
+      is_about(finding, verdict, has_disagreeing_path(verdict, verdicts))
     }
   }
 
   claim result.count(finding => finding.problem is :rejected(_))
     == verdicts.count(verdict => verdict is :rejected(_))
   claim result.is_empty()
-    == verdicts.all(verdict => is_clean(verdict, has_disputed_path(verdict, verdicts)))
+    == verdicts.all(verdict => is_clean(verdict, has_disagreeing_path(verdict, verdicts)))
 
-  disputed = agreement.disputed_paths(queries.accepted(verdicts))
+  disagreeing = agreement.disagreeing_paths(queries.accepted(verdicts))
   var found = List<Finding>()
   for done, verdict in verdicts {
     invariant every finding: Finding {
       found.has(finding) == any earlier in verdicts[..done] {
-        is_about(finding, earlier, has_disputed_path(earlier, verdicts))
+        is_about(finding, earlier, has_disagreeing_path(earlier, verdicts))
       }
     }
 
     invariant found.is_empty()
-      == verdicts[..done].all(earlier => is_clean(earlier, has_disputed_path(earlier, verdicts)))
+      == verdicts[..done].all(earlier => is_clean(earlier, has_disagreeing_path(earlier, verdicts)))
 
-    is_disputed = disputed.has(verdict.path())
-    prove is_disputed == has_disputed_path(verdict, verdicts)
-    found.append(findings_for(verdict, is_disputed))
+    entries_disagree = disagreeing.has(verdict.path())
+    prove entries_disagree == has_disagreeing_path(verdict, verdicts)
+    found.append(findings_for(verdict, entries_disagree))
   }
 
   found

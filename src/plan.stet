@@ -1,7 +1,7 @@
 // Decides what the move does with each path. Steps are made only from Entry values, so a record
 // that was rejected can't change one.
 
-import ./agreement { Grant, grant_of }
+import ./agreement { Grant, agrees_with, grant_of }
 import ./entries { Entry, Rejection, Verdict }
 import ./holds { Hold, holds_due }
 import ./queries
@@ -23,51 +23,17 @@ pub type Action = set(Grant) | empty | held(List<Hold>)
 // Plans the stages that were asked for, or the whole table if there are none.
 pub fn make(verdicts: [Verdict], asked: [Stage], given: Renames) -> Plan {
   spec in_plan = stages.covered(verdicts, asked)
-  claim result.steps == plan_steps(verdicts, queries.accepted(in_plan), given)
+  claim result.steps == steps_for_part(verdicts, queries.accepted(in_plan), given)
   claim result.skipped == queries.rejected_in(in_plan)
   claim result.unmatched == stages.unmatched(queries.accepted(in_plan), asked)
 
   covered = stages.covered(verdicts, asked)
   accepted = queries.accepted(covered)
   Plan {
-    steps: plan_steps(verdicts, accepted, given),
+    steps: steps_for_part(verdicts, accepted, given),
     skipped: queries.rejected(covered),
     unmatched: stages.unmatched(accepted, asked),
   }
-}
-
-// Returns the steps for `accepted`, which is the part of the table that a plan covers.
-fn plan_steps(verdicts: [Verdict], accepted: [Entry], given: Renames) -> List<Step> {
-  spec table = queries.accepted(verdicts)
-  spec unchecked = steps(accepted, Renamer.new(given))
-  proved require every entry in table {
-    if accepted.any(other => other.record.path == entry.record.path) { accepted.has(entry) }
-  }
-
-  claim result.size == unchecked.size
-  claim every at, step in result {
-    if given.is_empty() {
-      step == unchecked[at]
-    } else {
-      is_checked(step, unchecked[at], table, Renamer.new(given))
-    }
-  }
-
-  // Whatever the stages and the renames, no two steps name the same path, and no command
-  // contradicts an accepted entry anywhere in the table.
-  claim every at in 0..result.size {
-    every earlier in 0..at { result[earlier].path != result[at].path }
-  }
-
-  claim every step in result { is_undisputed(step, table, Renamer.new(given)) }
-  claim every step in result { is_runnable(step) }
-
-  renamer = Renamer.new(given)
-  planned = steps(accepted, renamer)
-
-  // Without renames, a plan covers either all of a path's entries or none.
-  if given.is_empty() { return planned }
-  hold_contested(planned, queries.accepted(verdicts), renamer)
 }
 
 pub spec fn entries_for(accepted: [Entry], renamer: Renamer, path: [u8]) -> [Entry] {
@@ -96,6 +62,15 @@ pub spec fn is_runnable(step: Step) -> Bool {
   }
 }
 
+// True unless the step is a command that disagrees with one of these entries that has its path.
+pub spec fn agrees_with_entries(step: Step, table: [Entry], renamer: Renamer) -> Bool {
+  every entry in table {
+    if step.action is :set(grant) and renamer.renamed(entry.record.path) == step.path {
+      agrees_with(entry, grant)
+    }
+  }
+}
+
 // Returns a step for each new path, in the order of their first entries. Paths that are renamed to
 // the same one share a step, since a second command would replace what the first had set.
 pub fn steps(accepted: [Entry], renamer: Renamer) -> List<Step> {
@@ -119,65 +94,13 @@ pub fn steps(accepted: [Entry], renamer: Renamer) -> List<Step> {
   }
 
   // A command gives its path just what each of that path's entries grants.
-  claim every step in result {
-    every entry in accepted {
-      if step.action is :set(grant) and renamer.renamed(entry.record.path) == step.path {
-        grant.mask == entry.record.mask and grant.root_owner == entry.record.root_owner
-      }
-    }
-  }
+  claim every step in result { agrees_with_entries(step, accepted, renamer) }
 
   by_path(accepted, renamer).map((path, own) => Step {
     path,
     numbers: own.map(entry => entry.record.number),
     action: decide(path, own),
   })
-}
-
-// The numbers of the table's entries that have this new path, and grant something else.
-pub spec fn dissenting(table: [Entry], renamer: Renamer, path: [u8], grant: Grant) -> [u32] {
-  entries_for(table, renamer, path)
-    .filter(entry => entry.record.mask != grant.mask or entry.record.root_owner != grant.root_owner)
-    .map(entry => entry.record.number)
-}
-
-// True if `step` is `planned`, but held if that's a command that some entry disagrees with.
-pub spec fn is_checked(step: Step, planned: Step, table: [Entry], renamer: Renamer) -> Bool {
-  step.path == planned.path
-    and step.numbers == planned.numbers
-    and if planned.action is :set(grant) and dissenting(table, renamer, step.path, grant).size > 0 {
-      step.action is :held([:disagrees_outside(numbers)])
-        and numbers == dissenting(table, renamer, step.path, grant)
-    } else {
-      step.action == planned.action
-    }
-}
-
-// True unless the step is a command that grants its path something else than one of these entries.
-pub spec fn is_undisputed(step: Step, table: [Entry], renamer: Renamer) -> Bool {
-  every entry in table {
-    if step.action is :set(grant) and renamer.renamed(entry.record.path) == step.path {
-      grant.mask == entry.record.mask and grant.root_owner == entry.record.root_owner
-    }
-  }
-}
-
-// A rename can give a path entries in several stages, and a later stage's command would replace an
-// earlier one's. So this holds each command that any of the whole table's entries disagrees with.
-pub fn hold_contested(take planned: List<Step>, table: [Entry], renamer: Renamer) -> List<Step> {
-  claim result.size == (old planned).size
-  claim every at, step in result { is_checked(step, (old planned)[at], table, renamer) }
-  claim every step in result { is_undisputed(step, table, renamer) }
-
-  groups = by_path(table, renamer)
-  for edit step in planned {
-    :set(grant) = step.action else continue
-    own = groups.get(step.path) else panic("a step is made from the table's entries")
-    numbers = own.filter(entry => grant_of(entry) != grant).map(entry => entry.record.number)
-    if not numbers.is_empty() { step.action = :held([:disagrees_outside(numbers)]) }
-  }
-
-  planned
 }
 
 // This is `group_by`, whose claims don't give the order of its groups.
@@ -204,9 +127,9 @@ pub spec fn is_action_for(action: Action, path: [u8], own: [Entry]) -> Bool {
   own.size > 0 and match action {
     :held(reasons) => reasons.size > 0 and reasons == holds_due(path, own)
     :empty => holds_due(path, own) == [] and every entry in own { entry.record.mask == 0 }
-    :set(grant) => holds_due(path, own) == [] and 0 < grant.mask < 1 << 41 and every entry in own {
-      entry.record.mask == grant.mask and entry.record.root_owner == grant.root_owner
-    }
+    :set(grant) => holds_due(path, own) == []
+      and 0 < grant.mask < 1 << 41
+      and every entry in own { agrees_with(entry, grant) }
   }
 }
 
@@ -218,6 +141,95 @@ fn decide(path: [u8], own: [Entry]) -> Action {
   if not reasons.is_empty() { return :held(reasons) }
   grant = grant_of(own[0])
   if grant.mask == 0 { :empty } else { :set(grant) }
+}
+
+// Returns the steps for `accepted`, which is the part of the table that a plan covers.
+fn steps_for_part(verdicts: [Verdict], accepted: [Entry], given: Renames) -> List<Step> {
+  spec table = queries.accepted(verdicts)
+  spec alone = steps(accepted, Renamer.new(given))  // As if no entry were outside the plan.
+  proved require every entry in table {
+    if accepted.any(other => other.record.path == entry.record.path) { accepted.has(entry) }
+  }
+
+  claim result.size == alone.size
+  claim every at, step in result {
+    if given.is_empty() {
+      step == alone[at]
+    } else {
+      is_held_if_outside_disagrees(step, alone[at], table, Renamer.new(given))
+    }
+  }
+
+  // Whatever the stages and the renames, no two steps name the same path, and no command
+  // disagrees with an accepted entry anywhere in the table.
+  claim every at in 0..result.size {
+    every earlier in 0..at { result[earlier].path != result[at].path }
+  }
+
+  claim every step in result { agrees_with_entries(step, table, Renamer.new(given)) }
+  claim every step in result { is_runnable(step) }
+
+  renamer = Renamer.new(given)
+  planned = steps(accepted, renamer)
+
+  // Without renames, a plan covers either all of a path's entries or none.
+  if given.is_empty() { return planned }
+  hold_if_outside_disagrees(planned, queries.accepted(verdicts), renamer)
+}
+
+// The numbers of the table's entries that have this new path, and disagree with `grant`.
+pub spec fn disagreeing_numbers(
+  table: [Entry],
+  renamer: Renamer,
+  path: [u8],
+  grant: Grant,
+) -> [u32] {
+  entries_for(table, renamer, path)
+    .filter(entry => not agrees_with(entry, grant))
+    .map(entry => entry.record.number)
+}
+
+// True if `step` is `planned`, but held if that's a command that some entry disagrees with.
+pub spec fn is_held_if_outside_disagrees(
+  step: Step,
+  planned: Step,
+  table: [Entry],
+  renamer: Renamer,
+) -> Bool {
+  step.path == planned.path
+    and step.numbers == planned.numbers
+    and if planned.action is :set(grant)
+        and disagreeing_numbers(table, renamer, step.path, grant).size > 0 {
+          step.action is :held([:disagrees_outside(numbers)])
+            and numbers == disagreeing_numbers(table, renamer, step.path, grant)
+        } else {
+          step.action == planned.action
+        }
+}
+
+// A rename can give a path entries in several stages, and a later stage's command would replace an
+// earlier one's. So this holds each command that any of the whole table's entries disagrees with.
+pub fn hold_if_outside_disagrees(
+  take planned: List<Step>,
+  table: [Entry],
+  renamer: Renamer,
+) -> List<Step> {
+  claim result.size == (old planned).size
+  claim every at, step in result {
+    is_held_if_outside_disagrees(step, (old planned)[at], table, renamer)
+  }
+
+  claim every step in result { agrees_with_entries(step, table, renamer) }
+
+  groups = by_path(table, renamer)
+  for edit step in planned {
+    :set(grant) = step.action else continue
+    own = groups.get(step.path) else panic("a step is made from the table's entries")
+    numbers = own.filter(entry => grant_of(entry) != grant).map(entry => entry.record.number)
+    if not numbers.is_empty() { step.action = :held([:disagrees_outside(numbers)]) }
+  }
+
+  planned
 }
 
 pub spec fn has_plain_form(path: [u8]) -> Bool {

@@ -62,8 +62,8 @@ test "a command is held if an entry outside the plan has its path and grants som
   renamer = Renamer.new([("/a", "/b")])
   table = accept([("/a", 1, none), ("/b", 1, none), ("/b", 3, none), ("/c", 2, none), ("/b", 1, 0)])
   planned = steps(table[..1], renamer)
-  expect hold_contested(planned, table[..2], renamer) == planned
-  expect hold_contested(planned, table, renamer)
+  expect hold_if_outside_disagrees(planned, table[..2], renamer) == planned
+  expect hold_if_outside_disagrees(planned, table, renamer)
     == [Step { path: "/b".bytes, numbers: [1], action: :held([:disagrees_outside([3, 5])]) }]
 }
 
@@ -71,7 +71,7 @@ test "an entry outside the plan doesn't change a line that's only a comment" {
   renamer = Renamer.new([("/a", "/b")])
   table = accept([("/a", each(0, 1 << 41), none), ("/b", 1, none)])
   planned = steps(table[..1], renamer)
-  expect hold_contested(planned, table, renamer) == planned
+  expect hold_if_outside_disagrees(planned, table, renamer) == planned
 }
 
 expect is_plain(each("/a", "/a/b", "/...", "/.a/..b/c.", "/-r", "/a b\n"))

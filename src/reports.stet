@@ -2,7 +2,7 @@
 // script, columns are separated by tabs.
 
 import system
-import ./audit { Finding, has_disputed_path }
+import ./audit { Finding, has_disagreeing_path }
 import ./capabilities { Capability, names }
 import ./entries { Entry, Rejection, Verdict }
 import ./escaping { is_one_column, printable }
@@ -99,12 +99,13 @@ spec fn totals_line(verdicts: [Verdict]) -> [u8] {
 }
 
 pub fn audit_table(verdicts: [Verdict]) -> Report {
-  spec due =
-    verdicts.flat_map(verdict => audit.findings_due(verdict, has_disputed_path(verdict, verdicts)))
+  spec due = verdicts.flat_map(
+    verdict => audit.findings_due(verdict, has_disagreeing_path(verdict, verdicts))
+  )
   claim result.answer.bytes
     == due.flat_map(finding => finding_line(finding).bytes) + totals_line(verdicts)
   claim result.is_success
-    == verdicts.all(verdict => audit.is_clean(verdict, has_disputed_path(verdict, verdicts)))
+    == verdicts.all(verdict => audit.is_clean(verdict, has_disagreeing_path(verdict, verdicts)))
   claim result.warnings.is_empty()
 
   findings = audit.findings(verdicts)

@@ -26,7 +26,7 @@ pub proof fn audit_agrees_with_plan(verdicts: [Verdict], given: Renames) {
 }
 
 spec fn is_clean_entry(entry: Entry, table: [Entry]) -> Bool {
-  audit.is_clean(:accepted(entry), agreement.is_disputed(entry.record.path, table))
+  audit.is_clean(:accepted(entry), agreement.entries_disagree(entry.record.path, table))
 }
 
 proof fn path_is_held_unless_clean(entry: Entry, table: [Entry], renamer: Renamer) {
