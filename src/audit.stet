@@ -1,8 +1,9 @@
 // Finds the entries that somebody has to look at before the table is moved.
 
 import ./agreement
+import ./capabilities { has_only_known_bits }
 import ./entries { Reason, Verdict }
-import ./holds { Hold }
+import ./holds { Hold, is_no_user }
 import ./plan
 import ./queries
 
@@ -19,8 +20,7 @@ spec fn is_about(finding: Finding, verdict: Verdict, entries_disagree: Bool) -> 
     :hold(:entries_disagree) => verdict is :accepted(_) and entries_disagree
     :hold(:unknown_bits(bits)) => bits != 0 and bits == verdict.unknown_bits()
     :hold(:path_not_plain) => verdict is :accepted(_) and not plan.has_plain_form(verdict.path())
-    :hold(:invalid_owner) =>
-      verdict is :accepted(entry) and entry.record.root_owner == 4_294_967_295
+    :hold(:invalid_owner) => verdict is :accepted(entry) and is_no_user(entry.record.root_owner)
     :hold(:disagrees_outside(_)) => false  // No entry is outside an audit.
   }
 }
@@ -33,7 +33,7 @@ pub spec fn findings_due(verdict: Verdict, entries_disagree: Bool) -> [Finding] 
     :accepted(entry) => only_if(entries_disagree, :entries_disagree)
       + unknown
       + only_if(not plan.has_plain_form(entry.record.path), :path_not_plain)
-      + only_if(entry.record.root_owner == 4_294_967_295, :invalid_owner)
+      + only_if(is_no_user(entry.record.root_owner), :invalid_owner)
   }
 
   problems.map(problem => Finding { number: verdict.number(), path: verdict.path(), problem })
@@ -46,9 +46,9 @@ spec fn only_if(applies: Bool, hold: Hold) -> [Problem] {
 pub spec fn is_clean(verdict: Verdict, entries_disagree: Bool) -> Bool {
   verdict is :accepted(entry)
     and not entries_disagree
-    and entry.record.mask < 1 << 41
+    and has_only_known_bits(entry.record.mask)
     and plan.has_plain_form(entry.record.path)
-    and entry.record.root_owner != 4_294_967_295
+    and not is_no_user(entry.record.root_owner)
 }
 
 fn findings_for(verdict: Verdict, entries_disagree: Bool) -> List<Finding> {

@@ -155,6 +155,10 @@ pub fn encode(capabilities: [Capability]) -> u64 {
   mask
 }
 
+// Bits 0 to 40 are known. These two say so for claims, without the code's `known_count`.
+pub spec fn has_only_known_bits(mask: u64) -> Bool { mask < 1 << 41 }
+pub spec fn bits_above_known(mask: u64) -> u64 { mask & 0xffff_fe00_0000_0000 }
+
 // Returns the part of `mask` that's beyond the known set.
 pub fn unknown_bits(mask: u64) -> u64 {
   claim every capability: Capability {

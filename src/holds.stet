@@ -2,7 +2,7 @@
 // audit lists its entries.
 
 import ./agreement { all_agree, grant_of }
-import ./capabilities
+import ./capabilities { bits_above_known, has_only_known_bits }
 import ./entries { Entry }
 import ./plan { has_plain_form, is_plain }
 
@@ -13,12 +13,15 @@ pub type Hold =
   | invalid_owner
   | disagrees_outside(List<u32>)  // The numbers are those of entries that the plan doesn't cover.
 
+// Linux uses the highest number to mean "no user", so setcap refuses it as a root owner.
+pub spec fn is_no_user(root_owner: u32?) -> Bool { root_owner == 4_294_967_295 }
+
 spec fn any_mask_bits(own: [Entry]) -> u64 {
   claim every bit in 0..64 {
     has_bit(result, bit) == any entry in own { has_bit(entry.record.mask, bit) }
   }
 
-  claim (result < 1 << 41) == every entry in own { entry.record.mask < 1 << 41 }
+  claim has_only_known_bits(result) == every entry in own { has_only_known_bits(entry.record.mask) }
 
   last = own.last() else return 0
   any_mask_bits(own[..own.size - 1]) | last.record.mask
@@ -26,11 +29,11 @@ spec fn any_mask_bits(own: [Entry]) -> u64 {
 
 // Each reason that applies to a path with these entries, in the order that they're printed.
 pub spec fn holds_due(path: [u8], own: [Entry]) -> [Hold] {
-  unknown = any_mask_bits(own) & 0xffff_fe00_0000_0000
+  unknown = bits_above_known(any_mask_bits(own))
   disagree: [Hold] = if all_agree(own) { [] } else { [:entries_disagree] }
   has_unknown: [Hold] = if unknown == 0 { [] } else { [:unknown_bits(unknown)] }
   not_plain: [Hold] = if has_plain_form(path) { [] } else { [:path_not_plain] }
-  invalid: [Hold] = if own.any(entry => entry.record.root_owner == 4_294_967_295) {
+  invalid: [Hold] = if own.any(entry => is_no_user(entry.record.root_owner)) {
     [:invalid_owner]
   } else {
     []
@@ -54,7 +57,6 @@ pub fn for_path(path: [u8], own: [Entry]) -> List<Hold> {
   found
 }
 
-// Linux uses the highest number to mean "no user", so setcap refuses it.
 pub fn has_invalid_owner(entry: Entry) -> Bool { entry.record.root_owner == u32.max_value() }
 
 fn all_bits(own: [Entry]) -> u64 {

@@ -2,8 +2,9 @@
 // that was rejected can't change one.
 
 import ./agreement { Grant, agrees_with, grant_of }
+import ./capabilities { has_only_known_bits }
 import ./entries { Entry, Rejection, Verdict }
-import ./holds { Hold, holds_due }
+import ./holds { Hold, holds_due, is_no_user }
 import ./queries
 import ./renames { Renamer, Renames }
 import ./stages { Stage }
@@ -53,8 +54,9 @@ pub spec fn paths_of(accepted: [Entry], renamer: Renamer) -> [List<u8>] {
 // and isn't an option.
 pub spec fn is_runnable(step: Step) -> Bool {
   if step.action is :set(grant) {
-    0 < grant.mask < 1 << 41
-      and (grant.root_owner else 0) <= 4_294_967_294
+    grant.mask != 0
+      and has_only_known_bits(grant.mask)
+      and not is_no_user(grant.root_owner)
       and step.path.first() == '/'
       and not step.path.has(0)
   } else {
@@ -128,7 +130,8 @@ pub spec fn is_action_for(action: Action, path: [u8], own: [Entry]) -> Bool {
     :held(reasons) => reasons.size > 0 and reasons == holds_due(path, own)
     :empty => holds_due(path, own) == [] and every entry in own { entry.record.mask == 0 }
     :set(grant) => holds_due(path, own) == []
-      and 0 < grant.mask < 1 << 41
+      and grant.mask != 0
+      and has_only_known_bits(grant.mask)
       and every entry in own { agrees_with(entry, grant) }
   }
 }
