@@ -4,7 +4,7 @@ import ./agreement
 import ./capabilities { has_only_known_bits }
 import ./entries { Reason, Verdict }
 import ./holds { Hold, is_no_user }
-import ./plan
+import ./paths { has_plain_form, is_plain }
 import ./queries
 
 pub data Finding { number: u32, path: List<u8>, problem: Problem }
@@ -19,7 +19,7 @@ spec fn is_about(finding: Finding, verdict: Verdict, entries_disagree: Bool) -> 
     :rejected(reason) => verdict is :rejected(rejection) and rejection.reason == reason
     :hold(:entries_disagree) => verdict is :accepted(_) and entries_disagree
     :hold(:unknown_bits(bits)) => bits != 0 and bits == verdict.unknown_bits()
-    :hold(:path_not_plain) => verdict is :accepted(_) and not plan.has_plain_form(verdict.path())
+    :hold(:path_not_plain) => verdict is :accepted(_) and not has_plain_form(verdict.path())
     :hold(:invalid_owner) => verdict is :accepted(entry) and is_no_user(entry.record.root_owner)
     :hold(:disagrees_outside(_)) => false  // No entry is outside an audit.
   }
@@ -32,7 +32,7 @@ pub spec fn findings_due(verdict: Verdict, entries_disagree: Bool) -> [Finding] 
     :rejected(rejection) => [Problem.rejected(rejection.reason)] + unknown
     :accepted(entry) => only_if(entries_disagree, :entries_disagree)
       + unknown
-      + only_if(not plan.has_plain_form(entry.record.path), :path_not_plain)
+      + only_if(not has_plain_form(entry.record.path), :path_not_plain)
       + only_if(is_no_user(entry.record.root_owner), :invalid_owner)
   }
 
@@ -47,7 +47,7 @@ pub spec fn is_clean(verdict: Verdict, entries_disagree: Bool) -> Bool {
   verdict is :accepted(entry)
     and not entries_disagree
     and has_only_known_bits(entry.record.mask)
-    and plan.has_plain_form(entry.record.path)
+    and has_plain_form(entry.record.path)
     and not is_no_user(entry.record.root_owner)
 }
 
@@ -70,7 +70,7 @@ fn findings_for(verdict: Verdict, entries_disagree: Bool) -> List<Finding> {
   bits = verdict.unknown_bits()
   if bits != 0 { problems.push(:hold(:unknown_bits(bits))) }
   if verdict is :accepted(entry) {
-    if not plan.is_plain(entry.record.path) { problems.push(:hold(:path_not_plain)) }
+    if not is_plain(entry.record.path) { problems.push(:hold(:path_not_plain)) }
     if holds.has_invalid_owner(entry) { problems.push(:hold(:invalid_owner)) }
   }
 

@@ -4,7 +4,7 @@
 import ./agreement { all_agree, grant_of }
 import ./capabilities { bits_above_known, has_only_known_bits }
 import ./entries { Entry }
-import ./plan { has_plain_form, is_plain }
+import ./paths { has_plain_form, is_plain }
 
 pub type Hold =
   | entries_disagree

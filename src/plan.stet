@@ -234,17 +234,3 @@ pub fn hold_if_outside_disagrees(
 
   planned
 }
-
-pub spec fn has_plain_form(path: [u8]) -> Bool {
-  path.first() == '/'
-    and not path.has(0)
-    and every part in path[1..].parts('/') { part != "" and part != "." and part != ".." }
-}
-
-// A plain path can't be taken for an option, and isn't another spelling of some other plain path.
-pub fn is_plain(path: [u8]) -> Bool {
-  claim result == has_plain_form(path)
-
-  below_root = path.strip_prefix("/") else return false
-  not path.has(0) and below_root.split('/').all(part => part != "" and part != "." and part != "..")
-}

@@ -73,6 +73,3 @@ test "an entry outside the plan doesn't change a line that's only a comment" {
   planned = steps(table[..1], renamer)
   expect hold_if_outside_disagrees(planned, table, renamer) == planned
 }
-
-expect is_plain(each("/a", "/a/b", "/...", "/.a/..b/c.", "/-r", "/a b\n"))
-expect not is_plain(each("", "/", "a/b", "-r", "//a", "/a//b", "/a/", "/./a", "/a/..", "/a\0b"))

@@ -1,10 +1,9 @@
 // Gives a path the name that it has on the new system.
 
-import ./plan
-import ./stages { Index, Stage, covers, is_at_or_below, top_of }
+import ./paths { TopFinder, TypedPath, covers, has_plain_form, is_at_or_below, top_of }
 
-// One `--rename`'s OLD and NEW, as they were typed. Each follows the rule for a stage.
-pub type Rename = (Stage, Stage)
+// One `--rename`'s OLD and NEW.
+pub type Rename = (TypedPath, TypedPath)
 
 pub type Renames = List<Rename> where has_no_repeats(it), "has the same OLD twice"
 
@@ -16,7 +15,7 @@ fn has_no_repeats(given: [Rename]) -> Bool {
   Set.of(given.map(rename => top_of(rename.0))).size == given.size
 }
 
-pub type Renamer { olds: Index, new_by_old: Map<List<u8>, List<u8>> }
+pub type Renamer { olds: TopFinder, new_by_old: Map<List<u8>, List<u8>> }
   claim every top: List<u8> { @olds.tops.has(top) == @new_by_old.has(top) }
 
 pub fn Renamer.new(given: Renames) -> Renamer {
@@ -30,7 +29,7 @@ pub fn Renamer.new(given: Renames) -> Renamer {
   }
 
   Renamer {
-    olds: Index.new(given.map(rename => rename.0)),
+    olds: TopFinder.new(given.map(rename => rename.0)),
     new_by_old: Map.of(given, rename => (top_of(rename.0), top_of(rename.1))),
   }
 }
@@ -85,7 +84,7 @@ pub proof fn longest_old_is_replaced(given: Renames, rename: Rename, path: [u8],
 // A rename doesn't change whether a path is plain, so it can't get a command for one that isn't.
 pub proof fn plainness_is_kept(rename: Rename, rest: [u8]) {
   require rest.is_empty() or rest[0] == '/'
-  claim plan.has_plain_form(top_of(rename.1) + rest) == plan.has_plain_form(top_of(rename.0) + rest)
+  claim has_plain_form(top_of(rename.1) + rest) == has_plain_form(top_of(rename.0) + rest)
 
   if rest.size > 0 {
     parts_below(top_of(rename.0), rest)

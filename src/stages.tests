@@ -16,4 +16,3 @@ test "a stage doesn't cover a longer name, a parent or another spelling" {
 }
 
 expect is_picked(each("", "-r", "/a"), [])
-expect Stage.of(each("", "/", "//", "/a//", "a", "/a/.", "/a/../", "/a//b")) is none
