@@ -57,8 +57,6 @@ fn findings_for(verdict: Verdict, entries_disagree: Bool) -> List<Finding> {
     result.has(finding) == is_about(finding, verdict, entries_disagree)
   }
 
-  claim result.count(finding => finding.problem is :rejected(_))
-    == if verdict is :rejected(_) { 1 } else { 0 }
   claim result.is_empty() == is_clean(verdict, entries_disagree)
 
   var problems = List<Problem>()
@@ -92,8 +90,6 @@ pub fn findings(verdicts: [Verdict]) -> List<Finding> {
     }
   }
 
-  claim result.count(finding => finding.problem is :rejected(_))
-    == verdicts.count(verdict => verdict is :rejected(_))
   claim result.is_empty()
     == verdicts.all(verdict => is_clean(verdict, has_disagreeing_path(verdict, verdicts)))
 

@@ -129,10 +129,6 @@ pub fn Verdict.entry(self) -> read Entry? {
   if self is :accepted(entry) { entry } else { none }
 }
 
-pub fn Verdict.rejection(self) -> read Rejection? {
-  if self is :rejected(rejection) { rejection } else { none }
-}
-
 pub fn Verdict.unknown_bits(self) -> u64 {
   match self {
     :accepted(entry) => capabilities.unknown_bits(entry.record.mask)
