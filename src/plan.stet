@@ -199,15 +199,19 @@ pub spec fn is_held_if_outside_disagrees(
   table: [Entry],
   renamer: Renamer,
 ) -> Bool {
+  disagreeing: [u32] = if planned.action is :set(grant) {
+    disagreeing_numbers(table, renamer, planned.path, grant)
+  } else {
+    []
+  }
+
   step.path == planned.path
     and step.numbers == planned.numbers
-    and if planned.action is :set(grant)
-        and disagreeing_numbers(table, renamer, step.path, grant).size > 0 {
-          step.action is :held([:disagrees_outside(numbers)])
-            and numbers == disagreeing_numbers(table, renamer, step.path, grant)
-        } else {
-          step.action == planned.action
-        }
+    and if disagreeing.is_empty() {
+      step.action == planned.action
+    } else {
+      step.action is :held([:disagrees_outside(numbers)]) and numbers == disagreeing
+    }
 }
 
 // A rename can give a path entries in several stages, and a later stage's command would replace an
