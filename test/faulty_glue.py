@@ -9,7 +9,8 @@ from pathlib import Path
 from subprocess import PIPE
 
 sys.dont_write_bytecode = True
-from tables import SAMPLE, Record, pack
+from program import command, run
+from tables import NET_RAW, SAMPLE, Record, pack
 
 PROJECT = Path(__file__).resolve().parent.parent
 FAULTY = "copy/main"
@@ -29,30 +30,19 @@ def build():
     subprocess.run(["stet", "build", "-o", "main"], cwd="copy", check=True)
 
 
-def command(program, table, arguments):
-    return [program, "--folder", FOLDER, "--table", table, *arguments]
-
-
-def run(program, table, records, arguments):
-    """Returns the exit code, standard output and standard error."""
-    (FOLDER / table).write_bytes(pack(records))
-    ended = subprocess.run(command(program, table, arguments), capture_output=True, text=True)
-    return ended.returncode, ended.stdout, ended.stderr
-
-
 def each_command(path):
     return [["audit"], ["granting", "cap_net_raw"], ["show", "/usr/bin/ping", path], ["plan"]]
 
 
 def expect_stop(fault, records, arguments, cause):
-    code, output, errors = run(FAULTY, fault, records, arguments)
+    code, output, errors = run(records, arguments, FAULTY, FOLDER / fault)
     assert (code, output) == (101, "") and cause in errors, (fault, arguments, code, output, errors)
 
 
 def check_without_fault():
     for arguments in each_command("/opt/relay"):
-        expected = run(os.environ["PROGRAM"], "sample", SAMPLE, arguments)
-        assert run(FAULTY, "sample", SAMPLE, arguments) == expected, arguments
+        expected = run(SAMPLE, arguments, file=FOLDER / "sample")
+        assert run(SAMPLE, arguments, FAULTY, FOLDER / "sample") == expected, arguments
 
 
 def check_bad_answers():
@@ -85,10 +75,10 @@ def check_sandbox():
     expected = "".join(f"src/loader: {outcome}\n" for outcome in outcomes)
 
     # Naming the other file on the command line mustn't open it to the C module either.
-    named = [Record(os.fsencode(victims[1].resolve()), 1, None, 2**13)]
+    named = [Record(os.fsencode(victims[1].resolve()), 1, None, NET_RAW)]
     path = named[0].path
     for arguments in ["audit"], ["granting", "cap_net_raw"], ["show", path], ["plan", path]:
-        code, _, errors = run(FAULTY, "trespasses", named, arguments)
+        code, _, errors = run(named, arguments, FAULTY, FOLDER / "trespasses")
         assert (code, errors) == (0, expected), (arguments, code, errors)
         assert all(victim.read_text() == "intact" for victim in victims)
 
@@ -111,9 +101,9 @@ def check_snapshot():
 
     for change in overwrite, replace, truncate, table.unlink:
         for arguments in each_command("/opt/relay"):
-            expected = run(os.environ["PROGRAM"], table.name, SAMPLE, arguments)
+            expected = run(SAMPLE, arguments, file=table)
             resume.unlink(missing_ok=True)
-            paused = command(FAULTY, table.name, arguments)
+            paused = command(arguments, FAULTY, table)
             with subprocess.Popen(paused, stdout=PIPE, stderr=PIPE, text=True) as process:
                 assert process.stderr.readline() == "src/loader: opened\n"
                 change()

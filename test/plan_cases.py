@@ -1,30 +1,16 @@
 #!/usr/bin/env python3
-"""Runs `plan` on the owner's examples, and on paths that a rename joins."""
+"""Runs `plan` on small tables whose scripts are written out by hand."""
 
-import os
-import subprocess
 import sys
-from pathlib import Path
 
 sys.dont_write_bytecode = True
-from tables import NET_ADMIN, NET_BIND_SERVICE, NET_RAW, SYS_ADMIN, Record, pack
-
-IPC_LOCK = 1 << 14
-CHOWN, DAC_READ_SEARCH, KILL, SETGID, CHECKPOINT_RESTORE = 1 << 0, 1 << 2, 1 << 5, 1 << 6, 1 << 40
-
-
-def run(records, paths, renames=()):
-    Path("capabilities.fcap").write_bytes(pack(records))
-    options = [word for rename in renames for word in ("--rename", rename)]
-    command = [os.environ["PROGRAM"], "--folder", ".", "plan", *options, *paths]
-    ended = subprocess.run(command, capture_output=True, text=True)
-    return ended.returncode, ended.stdout, ended.stderr
+from program import expect, plan_arguments, run, script
+from tables import CHECKPOINT_RESTORE, CHOWN, DAC_READ_SEARCH, IPC_LOCK, KILL, NET_ADMIN
+from tables import NET_BIND_SERVICE, NET_RAW, SETGID, SYS_ADMIN, Record
 
 
-def expect(records, code, lines, warnings=(), paths=(), renames=()):
-    script = "".join(f"{line}\n" for line in ["#!/bin/bash", "set -e", *lines])
-    got = run(records, paths, renames)
-    assert got == (code, script, "".join(f"capbridge: {line}\n" for line in warnings)), got
+def expect_plan(records, code, lines, warnings=(), paths=(), renames=()):
+    expect(records, plan_arguments(paths, renames), code, script(lines), warnings)
 
 
 def check_commands():
@@ -35,7 +21,7 @@ def check_commands():
         Record(b"/usr/bin/dumpcap", 2, 0, CHOWN | NET_RAW | CHECKPOINT_RESTORE),
         Record(b"/opt/relay", 2, 100, NET_ADMIN | NET_RAW),
     ]
-    expect(records, 0, [
+    expect_plan(records, 0, [
         "setcap cap_net_raw=ep '/usr/bin/ping' # entry 1",
         "setcap -n 100 cap_net_admin,cap_net_raw=ep '/opt/relay' # entries 2,5",
         "# empty '/opt/idle' (entry 3)",
@@ -45,7 +31,7 @@ def check_commands():
         "setcap -v cap_chown,cap_net_raw,cap_checkpoint_restore=ep '/usr/bin/dumpcap'",
         "# 3 set, 1 empty, 0 held, 0 skipped",
     ])
-    expect([], 0, ["# 0 set, 0 empty, 0 held, 0 skipped"])
+    expect_plan([], 0, ["# 0 set, 0 empty, 0 held, 0 skipped"])
 
 
 def check_held_paths():
@@ -64,7 +50,7 @@ def check_held_paths():
         Record(b"/f/", 1, None, KILL),
         Record(b"/g/...", 2, 65536, KILL),
     ]
-    expect(records, 1, [
+    expect_plan(records, 1, [
         "# held '/a' (entries 1,3): entries disagree",
         "# held '/b' (entries 2,4): entries disagree",
         "# held '/c' (entry 5): has unknown bits: unknown_bit_41",
@@ -90,7 +76,7 @@ def check_rejected_entries():
         Record(b"/opt/relay", 1, None, NET_BIND_SERVICE),
         Record(b"/usr/bin/ping", 3, None, SYS_ADMIN),
     ]
-    expect(records, 1, [
+    expect_plan(records, 1, [
         "setcap cap_net_raw=ep '/usr/bin/ping' # entry 3",
         "setcap cap_net_bind_service=ep '/opt/relay' # entry 4",
         "setcap -v cap_net_raw=ep '/usr/bin/ping'",
@@ -113,7 +99,7 @@ def check_quoting():
         Record(b"/opt/b\necho hi", 1, None, 0),
         Record(b"/opt/c\0d", 1, None, KILL),
     ]
-    expect(records, 1, [
+    expect_plan(records, 1, [
         r"setcap cap_kill=ep '/opt/my app/$(id);*' # entry 1",
         r"setcap cap_kill=ep $'/opt/it\x27s' # entry 2",
         r"setcap cap_kill=ep $'/opt/a\x0aecho hi' # entry 3",
@@ -138,7 +124,7 @@ def check_stages():
         Record(b"/opt/old/tool", 2, None, KILL),
         Record(b"/opt/mail/bin/queue", 2, 100, CHOWN),
     ]
-    expect(records, 0, [
+    expect_plan(records, 0, [
         "setcap cap_net_bind_service=ep '/srv/web' # entry 1",
         "setcap cap_setgid=ep '/opt/mail/bin/send' # entry 2",
         "setcap -n 100 cap_chown=ep '/opt/mail/bin/queue' # entry 5",
@@ -148,7 +134,7 @@ def check_stages():
         "# 3 set, 0 empty, 0 held, 0 skipped",
     ], paths=["/opt/mail/", "/srv/web", "/opt/mail/bin"])
 
-    expect(records, 1, [
+    expect_plan(records, 1, [
         "setcap cap_net_bind_service=ep '/srv/web' # entry 1",
         "setcap -v cap_net_bind_service=ep '/srv/web'",
         "# 1 set, 0 empty, 0 held, 1 skipped",
@@ -157,7 +143,7 @@ def check_stages():
         "/opt/old: no accepted entry",
     ], paths=["/srv", "/opt/old"])
 
-    assert run(records, ["/srv", "opt/mail"])[:2] == (2, "")
+    assert run(records, plan_arguments(["/srv", "opt/mail"]))[:2] == (2, "")
 
 
 def check_renames():
@@ -168,7 +154,7 @@ def check_renames():
         Record(b"/opt/bin/tool", 1, None, CHOWN),
         Record(b"/bin/ping", 1, None, NET_RAW),
     ]
-    expect(records, 0, [
+    expect_plan(records, 0, [
         "setcap cap_net_raw=ep '/usr/bin/ping' # entries 1,5",
         "setcap cap_kill=ep '/binary' # entry 2",
         "setcap -n 100 cap_setgid=ep '/srv/mail/bin/send' # entry 3",
@@ -186,7 +172,7 @@ def check_renames():
         Record(b"/srv/db/start", 1, None, IPC_LOCK),
         Record(b"/opt/relay", 1, None, NET_ADMIN),
     ]
-    expect(records, 0, [
+    expect_plan(records, 0, [
         "setcap cap_setgid=ep '/var/mail/send' # entry 1",
         "setcap cap_net_bind_service=ep '/srv/web' # entry 2",
         "setcap cap_ipc_lock=ep '/data/db/start' # entry 3",
@@ -205,7 +191,7 @@ def check_renames():
         Record(b"/opt/two", 1, None, KILL),
         Record(b"/opt/two", 1, None, CHOWN),
     ]
-    expect(records, 1, [
+    expect_plan(records, 1, [
         "# empty '/srv/idle' (entry 1)",
         "# held '/srv/odd' (entry 2): has unknown bits: unknown_bit_41",
         "# held '/srv//x' (entry 3): path isn't plain",
@@ -214,7 +200,7 @@ def check_renames():
     ], renames=["/opt=/srv"])
 
     records = [Record(f"/opt/{name}/run".encode(), 1, None, KILL) for name in ("a", "café", "b")]
-    expect(records, 0, [
+    expect_plan(records, 0, [
         r"setcap cap_kill=ep $'/srv/it\x27s/run' # entry 1",
         r"setcap cap_kill=ep '/srv/cafe/run' # entry 2",
         r"setcap cap_kill=ep '/srv/v=2/run' # entry 3",
@@ -231,7 +217,7 @@ def check_renamed_stages():
         Record(b"/opt/mail/send", 1, None, SETGID),
         Record(b"/opt/mail/old", 2, None, KILL),
     ]
-    expect(records, 1, [
+    expect_plan(records, 1, [
         "setcap cap_setgid=ep '/srv/mail/send' # entry 2",
         "setcap -v cap_setgid=ep '/srv/mail/send'",
         "# 1 set, 0 empty, 0 held, 1 skipped",
@@ -239,12 +225,12 @@ def check_renamed_stages():
         "/opt/mail/old: skipped entry 3: version 2 must carry a root owner, but it has none",
     ], paths=["/opt/mail"], renames=["/bin=/usr/bin", "/opt/mail=/srv/mail"])
 
-    expect(records, 1, ["# 0 set, 0 empty, 0 held, 0 skipped"], [
+    expect_plan(records, 1, ["# 0 set, 0 empty, 0 held, 0 skipped"], [
         "/usr/bin: no accepted entry",
     ], paths=["/usr/bin"], renames=["/bin=/usr/bin"])
 
-    assert run(records, [], ["/bin=usr/bin"])[:2] == (2, "")
-    assert run(records, [], ["/bin=/usr/bin", "/bin/=/usr/local/bin"])[:2] == (2, "")
+    assert run(records, plan_arguments([], ["/bin=usr/bin"]))[:2] == (2, "")
+    assert run(records, plan_arguments([], ["/bin=/usr/bin", "/bin/=/usr/local/bin"]))[:2] == (2, "")
 
 
 def check_joined_paths():
@@ -257,21 +243,21 @@ def check_joined_paths():
     ]
     renames = ["/bin=/usr/bin"]
     warning = "/usr/bin/kill: skipped entry 5: version 2 must carry a root owner, but it has none"
-    expect(records, 1, [
+    expect_plan(records, 1, [
         "# held '/usr/bin/ping' (entries 1,3): entries disagree",
         "setcap cap_kill=ep '/usr/bin/kill' # entries 2,4",
         "setcap -v cap_kill=ep '/usr/bin/kill'",
         "# 1 set, 0 empty, 1 held, 1 skipped",
     ], [warning], renames=renames)
 
-    expect(records, 1, [
+    expect_plan(records, 1, [
         "# held '/usr/bin/ping' (entry 1): disagrees with entry 3, outside this plan",
         "setcap cap_kill=ep '/usr/bin/kill' # entry 2",
         "setcap -v cap_kill=ep '/usr/bin/kill'",
         "# 1 set, 0 empty, 1 held, 0 skipped",
     ], paths=["/bin"], renames=renames)
 
-    expect(records, 1, [
+    expect_plan(records, 1, [
         "# held '/usr/bin/ping' (entry 3): disagrees with entry 1, outside this plan",
         "setcap cap_kill=ep '/usr/bin/kill' # entry 4",
         "setcap -v cap_kill=ep '/usr/bin/kill'",
@@ -291,7 +277,7 @@ def check_three_joined_folders():
         Record(b"/usr/bin/idle", 1, None, CHOWN),
     ]
     renames = ["/bin=/usr/bin", "/sbin=/usr/bin"]
-    expect(records, 1, [
+    expect_plan(records, 1, [
         "# held '/usr/bin/ping' (entries 1,2,3): entries disagree",
         "setcap cap_kill=ep '/usr/bin/kill' # entries 4,5",
         "# held '/usr/bin/idle' (entries 7,8): entries disagree",
@@ -301,7 +287,7 @@ def check_three_joined_folders():
         "/sbin/kill: skipped entry 6: version 2 must carry a root owner, but it has none",
     ], renames=renames)
 
-    expect(records, 1, [
+    expect_plan(records, 1, [
         "# held '/usr/bin/ping' (entry 1): disagrees with entries 2,3, outside this plan",
         "setcap cap_kill=ep '/usr/bin/kill' # entry 5",
         "# empty '/usr/bin/idle' (entry 7)",
@@ -317,14 +303,14 @@ def check_swapped_folders():
         Record(b"/a/x", 2, 7, KILL),
         Record(b"/ab", 1, None, SETGID),
     ]
-    expect(records, 1, [
+    expect_plan(records, 1, [
         "setcap -n 7 cap_kill=ep '/b/x' # entry 2",
         "setcap -v -n 7 cap_kill=ep '/b/x'",
         "# 1 set, 0 empty, 0 held, 0 skipped",
     ], ["/gone: no accepted entry"], paths=["/a/", "/gone"], renames=["/a=/b", "/b=/a"])
 
 
-def check_checks():
+def check_each_command_is_verified():
     records = [
         Record(b"/bin/ping", 1, None, NET_RAW),
         Record(b"/opt/idle", 1, None, 0),
@@ -333,7 +319,7 @@ def check_checks():
         Record(b"/opt/it's", 2, 0, CHOWN | KILL),
         Record(b"/usr/bin/ping", 1, None, NET_RAW),
     ]
-    expect(records, 1, [
+    expect_plan(records, 1, [
         r"setcap cap_net_raw=ep '/usr/bin/ping' # entries 1,6",
         r"# empty '/opt/idle' (entry 2)",
         r"setcap -n 100 cap_sys_admin=ep '/usr/bin/ping6' # entry 3",
@@ -348,7 +334,7 @@ def check_checks():
 
 def check_invalid_owner():
     records = [Record(b"/a", 2, 4294967295, KILL), Record(b"/b", 1, None, KILL)]
-    expect(records, 1, [
+    expect_plan(records, 1, [
         "# held '/a' (entry 1): root owner is invalid",
         "setcap cap_kill=ep '/b' # entry 2",
         "setcap -v cap_kill=ep '/b'",
@@ -362,7 +348,7 @@ def check_invalid_owner():
         Record(b"all", 2, 4294967295, KILL),
         Record(b"/highest", 1, 4294967295, KILL),
     ]
-    expect(records, 1, [
+    expect_plan(records, 1, [
         "setcap -n 4294967294 cap_kill=ep '/highest' # entry 1",
         "# held '/idle' (entry 2): root owner is invalid",
         "# held 'all' (entries 3,4): entries disagree; has unknown bits: unknown_bit_41; "
@@ -373,7 +359,7 @@ def check_invalid_owner():
 
     # An entry outside the plan only disagrees, whatever its owner.
     records = [Record(b"/a", 1, None, KILL), Record(b"/b", 2, 4294967295, KILL)]
-    expect(records, 1, [
+    expect_plan(records, 1, [
         "# held '/b' (entry 1): disagrees with entry 2, outside this plan",
         "# 0 set, 0 empty, 1 held, 0 skipped",
     ], paths=["/a"], renames=["/a=/b"])
@@ -389,5 +375,5 @@ check_renamed_stages()
 check_joined_paths()
 check_three_joined_folders()
 check_swapped_folders()
-check_checks()
+check_each_command_is_verified()
 check_invalid_owner()

@@ -1,15 +1,12 @@
 #!/usr/bin/env python3
-"""Runs the commands other than `plan` on the owner's examples."""
+"""Runs `show`, `granting` and `audit` on small tables whose answers are written out by hand."""
 
-import os
-import subprocess
 import sys
 from pathlib import Path
 
 sys.dont_write_bytecode = True
-from tables import NET_ADMIN, NET_RAW, SYS_ADMIN, Record, pack
-
-CHOWN, KILL = 1 << 0, 1 << 5
+from program import expect
+from tables import CHOWN, KILL, NET_ADMIN, NET_RAW, SYS_ADMIN, Record, pack
 
 MIXED = [
     Record(b"/a", 1, None, NET_RAW),
@@ -20,15 +17,6 @@ MIXED = [
     Record(b"/e\t\\f\n", 1, None, KILL),
     Record(b"/c", 4, None, SYS_ADMIN),
 ]
-
-
-def expect(records, arguments, code, lines, warnings=()):
-    Path("capabilities.fcap").write_bytes(pack(records))
-    command = [os.environ["PROGRAM"], "--folder", ".", *arguments]
-    ended = subprocess.run(command, capture_output=True)
-    got = ended.returncode, ended.stdout.decode(), ended.stderr.decode()
-    output = "".join(f"{line}\n" for line in lines)
-    assert got == (code, output, "".join(f"capbridge: {line}\n" for line in warnings)), ascii(got)
 
 
 def check_granting():

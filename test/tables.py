@@ -6,7 +6,16 @@ from pathlib import Path
 
 Record = namedtuple("Record", "path version owner mask")
 
-NET_BIND_SERVICE, NET_ADMIN, NET_RAW, SYS_ADMIN = 1 << 10, 1 << 12, 1 << 13, 1 << 21
+CHOWN = 1 << 0
+DAC_READ_SEARCH = 1 << 2
+KILL = 1 << 5
+SETGID = 1 << 6
+NET_BIND_SERVICE = 1 << 10
+NET_ADMIN = 1 << 12
+NET_RAW = 1 << 13
+IPC_LOCK = 1 << 14
+SYS_ADMIN = 1 << 21
+CHECKPOINT_RESTORE = 1 << 40
 
 SAMPLE = [
     Record(b"/usr/bin/ping", 1, None, NET_RAW),
