@@ -1,15 +1,10 @@
-#!/usr/bin/env python3
-"""Compares the built program with a plain model, on generated, damaged and large tables."""
+"""A plain model of the commands, which shares no code with the program. compare_with_model.py runs it.
 
-import os
-import random
+`show`, `granting`, `audit` and `plan` each return an exit code, the lines of the answer, and the
+warnings or errors.
+"""
+
 import re
-import subprocess
-import sys
-from pathlib import Path
-
-sys.dont_write_bytecode = True
-from tables import SAMPLE, Damaged, Record, pack, unpack
 
 KNOWN = """chown dac_override dac_read_search fowner fsetid kill setgid setuid setpcap
 linux_immutable net_bind_service net_broadcast net_admin net_raw ipc_lock ipc_owner sys_module
@@ -17,9 +12,6 @@ sys_rawio sys_chroot sys_ptrace sys_pacct sys_admin sys_boot sys_nice sys_resour
 sys_tty_config mknod lease audit_write audit_control setfcap mac_override mac_admin syslog
 wake_alarm block_suspend audit_read perfmon bpf checkpoint_restore""".split()
 NAMES = [f"cap_{name}" for name in KNOWN] + [f"unknown_bit_{bit}" for bit in range(41, 64)]
-
-PATHS = [b"", b"/a", b"/b", b"/a/", b"/a b", b"/a\0", b"/a\n/b\t", b"/\xff", b"/\\xff", b"-x"]
-PARTS = [b"a", b"a", b"a", b"ab", b"b", b"b", b"", b".", b"..", b"...", b"'", b"\\", b"\xff", b"\0"]
 
 
 def characters(ranges):
@@ -61,18 +53,13 @@ def reason(record):
     return f"version {record.version} is unknown"
 
 
-def outcome(code, lines, warnings):
-    """Returns the exit code, standard output and standard error."""
-    return code, "".join(lines), "".join(f"capbridge: {warning}\n" for warning in warnings)
-
-
 def answer(records, matches):
     lines = []
     for number, record in enumerate(records, 1):
         if is_accepted(record) and matches(record):
             version = "version 1" if record.version == 1 else f"version 2, root owner {record.owner}"
             granted = names(record.mask) or "none"
-            lines.append(f"{printed(record.path)}\tentry {number}\t{version}\t{granted}\n")
+            lines.append(f"{printed(record.path)}\tentry {number}\t{version}\t{granted}")
     return lines
 
 
@@ -81,7 +68,7 @@ def granting(records, wanted):
     rejected = sum(not is_accepted(record) for record in records)
     noun = "entry" if rejected == 1 else "entries"
     warnings = [f"skipped {rejected} rejected {noun}, which the audit lists"] if rejected else []
-    return outcome(0 if lines else 1, lines, warnings)
+    return 0 if lines else 1, lines, warnings
 
 
 def show(records, paths):
@@ -95,7 +82,7 @@ def show(records, paths):
         if not found:
             code = 1
             warnings.append(f"{printed(path)}: no accepted entry")
-    return outcome(code, lines, warnings)
+    return code, lines, warnings
 
 
 def problems(record, grants):
@@ -117,14 +104,14 @@ def audit(records):
     for record in filter(is_accepted, records):
         grants.setdefault(record.path, set()).add((record.mask, record.owner))
     lines = [
-        f"{printed(record.path)}\tentry {number}\t{problem}\n"
+        f"{printed(record.path)}\tentry {number}\t{problem}"
         for number, record in enumerate(records, 1)
         for problem in problems(record, grants)
     ]
     total, accepted = len(records), sum(map(is_accepted, records))
     noun = "entry" if total == 1 else "entries"
-    summary = f"{total} {noun}: {accepted} accepted, {total - accepted} rejected\n"
-    return outcome(1 if lines else 0, lines + [summary], [])
+    summary = f"{total} {noun}: {accepted} accepted, {total - accepted} rejected"
+    return 1 if lines else 0, lines + [summary], []
 
 
 def is_plain(path):
@@ -157,16 +144,16 @@ def plan_line(path, own, outside):
     if any(owner == 4294967295 for _, owner in grants):
         reasons.append("root owner is invalid")
     if reasons:
-        return "held", f"# held {quoted(path)} ({source}): {'; '.join(reasons)}\n"
+        return "held", f"# held {quoted(path)} ({source}): {'; '.join(reasons)}"
 
     [(mask, owner)] = grants
     if mask == 0:
-        return "empty", f"# empty {quoted(path)} ({source})\n"
+        return "empty", f"# empty {quoted(path)} ({source})"
     if others := [n for n, record in outside.items() if (record.mask, record.owner) not in grants]:
         why = f"disagrees with {cite(others)}, outside this plan"
-        return "held", f"# held {quoted(path)} ({source}): {why}\n"
+        return "held", f"# held {quoted(path)} ({source}): {why}"
     option = f"-n {owner} " if owner else ""
-    return "set", f"setcap {option}{names(mask)}=ep {quoted(path)} # {source}\n"
+    return "set", f"setcap {option}{names(mask)}=ep {quoted(path)} # {source}"
 
 
 def renamed(path, new_by_old):
@@ -180,14 +167,14 @@ def renamed(path, new_by_old):
 def plan(records, stages, renames=()):
     rule = "must start with /, and have no part that's empty, . or .."
     if not all(is_plain(stage.removesuffix(b"/")) for stage in stages):
-        return outcome(2, [], [f"PATHS: {rule} (see --help)"])
+        return 2, [], [f"PATHS: {rule} (see --help)"]
 
     pairs = [[side.removesuffix(b"/") for side in rename.split(b"=", 1)] for rename in renames]
     if not all(is_plain(side) for pair in pairs for side in pair):
-        return outcome(2, [], [f"--rename: {rule} (see --help)"])
+        return 2, [], [f"--rename: {rule} (see --help)"]
     new_by_old = dict(pairs)
     if len(new_by_old) < len(pairs):
-        return outcome(2, [], ["--rename: has the same OLD twice (see --help)"])
+        return 2, [], ["--rename: has the same OLD twice (see --help)"]
 
     def covers(stage, path):
         top = stage.removesuffix(b"/")
@@ -206,157 +193,12 @@ def plan(records, stages, renames=()):
     planned = [plan_line(path, own, outside.get(path, {})) for path, own in by_path.items()]
     forms = [form for form, _ in planned]
     counts = ", ".join(f"{forms.count(form)} {form}" for form in ("set", "empty", "held"))
-    totals = f"# {counts}, {len(warnings)} skipped\n"
+    totals = f"# {counts}, {len(warnings)} skipped"
     for stage in stages:
         if not any(is_accepted(record) and covers(stage, record.path) for record in records):
             warnings.append(f"{printed(stage)}: no accepted entry")
 
     commands = [line.rpartition(" # ")[0] for form, line in planned if form == "set"]
-    checks = [command.replace("setcap", "setcap -v", 1) + "\n" for command in commands]
-    lines = ["#!/bin/bash\n", "set -e\n", *(line for _, line in planned), *checks, totals]
-    return outcome(1 if "held" in forms or warnings else 0, lines, warnings)
-
-
-def expect(arguments, expected):
-    run = subprocess.run([os.environ["PROGRAM"], "--folder", ".", *arguments], capture_output=True)
-    got = (run.returncode, run.stdout.decode(), run.stderr.decode())
-    for part, was, due in zip(["exit code", "output", "standard error"], got, expected):
-        assert was == due, f"{part} of {arguments!r:.200}\n got {was!r:.2000}\n not {due!r:.2000}"
-
-
-def check_commands(records, paths, bits):
-    Path("capabilities.fcap").write_bytes(pack(records))
-    expect(["audit"], audit(records))
-
-    wanted = sum(1 << bit for bit in set(bits))
-    expect(["granting", *(NAMES[bit] for bit in bits)], granting(records, wanted))
-    expect(["show", "--", *paths], show(records, paths))
-    expect(["plan"], plan(records, []))
-
-
-def check_generated_tables(rng):
-    def record():
-        version = rng.choice([1, 1, 1, 2, 2, 2, 0, 3, 255])
-        owner = rng.choice([None, None, None, 0, 1000, 2**32 - 1])
-        mask = rng.choice([0, 2**64 - 1, rng.getrandbits(41), rng.getrandbits(64)])
-        return Record(rng.choice(PATHS), version, owner, mask)
-
-    arguments = [path for path in PATHS if 0 not in path]
-    for turn in range(192):
-        records = [record() for _ in range(rng.choice([0, 1, 2, 5, 40]))]
-        paths = rng.choices(arguments, k=rng.randint(1, 3))
-        check_commands(records, paths, [turn % 64] + rng.choices(range(64), k=rng.randint(0, 1)))
-
-
-def check_generated_plans(rng):
-    """These tables have nested paths, and many entries that repeat or nearly repeat another."""
-
-    def path():
-        return b"/" + b"/".join(rng.choices(PARTS, k=rng.randint(1, 3)))
-
-    def record(earlier):
-        masks = [0, 1, 1 << 40, rng.getrandbits(41), rng.getrandbits(41), 1 << rng.randrange(64)]
-        owner = rng.choice([None, None, None, 0, 1, 2**32 - 2, 2**32 - 1])
-        fresh = Record(path(), 1 if owner is None else 2, owner, rng.choice(masks))
-        other = rng.choice(earlier or [fresh])
-        remasked, reowned = other._replace(mask=fresh.mask), other._replace(owner=owner)
-        return rng.choice([fresh, fresh, fresh, other, remasked, reowned, other._replace(version=3)])
-
-    def stage(records):
-        parts = rng.choice([path(), *(record.path for record in records)]).split(b"/")
-        top = b"/".join(parts[: rng.randint(2, 4)]).replace(b"\0", b"a")
-        return top + rng.choice([b"", b"", b"/"])
-
-    for _ in range(400):
-        records = []
-        for _ in range(rng.choice([1, 2, 5, 40])):
-            records.append(record(records))
-        stages = [stage(records) for _ in range(rng.randint(0, 3))]
-        Path("capabilities.fcap").write_bytes(pack(records))
-        expect(["plan", *stages], plan(records, stages))
-        expect(["audit"], audit(records))
-
-
-def check_generated_renames(rng):
-    """These have few names and few grants, so that renames often give two paths one name."""
-
-    def path(depth):
-        parts = rng.choice([[b"a", b"b"]] * 8 + [PARTS, [b"a", b"a=b"]])
-        return b"/" + b"/".join(rng.choices(parts, k=rng.randint(1, depth)))
-
-    def typed():
-        return path(2).replace(b"\0", b"a") + rng.choice([b"", b"", b"/"])
-
-    def record():
-        version, owner = rng.choice([(1, None)] * 6 + [(2, 0), (2, 7), (2, None)])
-        return Record(path(3), version, owner, rng.choice([1, 1, 1, 1, 2, 0, 1 << 41]))
-
-    for _ in range(600):
-        records = [record() for _ in range(rng.choice([2, 5, 10, 20]))]
-        renames = [typed() + b"=" + typed() for _ in range(rng.randint(1, 3))]
-        options = [word for rename in renames for word in (b"--rename", rename)]
-        stages = rng.sample([b"/a", b"/b/", b"/a/a", b"/a/b", b"/b/a"], rng.randint(0, 2))
-        Path("capabilities.fcap").write_bytes(pack(records))
-        expect(["plan", *options, *stages], plan(records, stages, renames))
-
-
-def check_every_character():
-    """Each goes through every kind of line and warning that has a path."""
-    text = "".join(chr(code) for code in range(1, 0x110000) if not 0xD800 <= code <= 0xDFFF)
-    for start in range(0, len(text), 100_000):
-        part = text[start : start + 100_000]
-        paths = [b"/a" + part[at : at + 5000].encode() for at in range(0, len(part), 5000)]
-        records = [Record(path, version, None, 1 << 41) for path in paths for version in (1, 2)]
-        check_commands(records, paths, [41])
-
-        Path("capabilities.fcap").write_bytes(pack([]))
-        expect(["show", *paths], show([], paths))
-        expect(["plan", *paths], plan([], paths))
-
-
-def check_paths_in_errors():
-    for character in sorted(INVISIBLE):
-        # One of each 256 tag characters is enough here, since each takes three runs.
-        if ord(character) >= 0xE0000 and ord(character) % 256 != 255:
-            continue
-        name, shown = f"é{character}".encode(), f"é{as_hex(character)}"
-        missing = f"can't load ./{shown}: No such file or directory"
-        expect(["--table", name, "audit"], outcome(2, [], [missing]))
-        expect([b"/" + name], outcome(2, [], [f'unknown command "/{shown}" (see --help)']))
-        expect([b"--/" + name], outcome(2, [], [f'unknown option "--/{shown}" (see --help)']))
-
-
-def check_damaged_tables():
-    whole = pack(SAMPLE)
-    copies = [whole[:size] for size in range(len(whole))] + [whole + b"\0"]
-    for at in range(len(whole)):
-        copies += [whole[:at] + bytes([whole[at] ^ flip]) + whole[at + 1 :] for flip in (1, 2, 255)]
-
-    for data in copies:
-        Path("capabilities.fcap").write_bytes(data)
-        try:
-            expect(["audit"], audit(unpack(data)))
-        except Damaged as damage:
-            refusal = outcome(2, [], [f"can't load ./capabilities.fcap: {damage}"])
-            for command in ["audit"], ["granting", "cap_net_raw"], ["show", "/usr/bin/ping"], ["plan"]:
-                expect(command, refusal)
-
-
-def check_large_table(rng, count):
-    longest = b"/" * 65535
-    records = [
-        Record(b"/bin/%d" % rng.randrange(count), rng.randint(1, 3), rng.choice([None, n]), 1 << n % 64)
-        for n in range(count)
-    ]
-    records.append(Record(longest, 2, 2**32 - 1, 2**64 - 1))
-    records.append(Record(longest, 2, None, 1))
-    check_commands(records, [longest, records[0].path, records[count - 1].path], [13])
-
-
-check_generated_tables(random.Random(1))
-check_generated_plans(random.Random(3))
-check_generated_renames(random.Random(4))
-check_every_character()
-check_paths_in_errors()
-check_damaged_tables()
-check_large_table(random.Random(2), 200_000)
+    checks = [command.replace("setcap", "setcap -v", 1) for command in commands]
+    lines = ["#!/bin/bash", "set -e", *(line for _, line in planned), *checks, totals]
+    return 1 if "held" in forms or warnings else 0, lines, warnings
