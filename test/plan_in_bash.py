@@ -4,16 +4,14 @@
 import os
 import random
 import re
-import shutil
-import subprocess
 import sys
-from pathlib import Path
 
 sys.dont_write_bytecode = True
-from tables import NET_RAW, Record, pack
+from bash import run_script
+from program import run
+from tables import NET_RAW, Record
 
-# This setcap only prints its arguments. Nothing else is on the PATH, and `set -x` reports whatever
-# else runs, even a builtin.
+# This setcap only prints its arguments. `set -x` reports whatever else runs, even a builtin.
 PRELUDE = r"""
 setcap() { { printf '%s\0' "$#" "$@"; } 2> /dev/null; }
 PS4='<ran> '
@@ -47,14 +45,10 @@ def check(locale, paths):
 
     calls += [[b"-v", *call] for call in calls]
     records.append(Record(b"/a\0\nid", 1, None, NET_RAW))
-    Path("capabilities.fcap").write_bytes(pack(records))
-    planned = subprocess.run([os.environ["PROGRAM"], "--folder", ".", "plan"], capture_output=True)
-    assert (planned.returncode, planned.stderr) == (1, b""), planned.stderr
+    planned = run(records, ["plan"])
+    assert (planned.code, planned.errors) == (1, ""), planned.errors
 
-    Path("prelude").write_text(PRELUDE)
-    Path("script").write_bytes(planned.stdout)
-    variables = {"BASH_ENV": "./prelude", "LC_ALL": locale, "PATH": "missing"}
-    ran = subprocess.run([shutil.which("bash"), "script"], env=variables, capture_output=True)
+    ran = run_script(planned.output, PRELUDE, LC_ALL=locale)
     assert ran.returncode == 0, ran.stderr[-2000:]
     assert ran.stdout == b"".join(b"\0".join([b"%d" % len(call), *call, b""]) for call in calls)
 

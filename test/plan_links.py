@@ -3,14 +3,14 @@
 
 import os
 import random
-import shutil
-import subprocess
 import sys
 import tempfile
 from pathlib import Path
 
 sys.dont_write_bytecode = True
-from tables import NET_RAW, SYS_ADMIN, Record, pack
+from bash import run_script
+from program import run
+from tables import NET_RAW, SYS_ADMIN, Record
 
 # The real setcap needs privileges. This one keeps a file's capabilities and owner as its contents,
 # so that hard links share them.
@@ -24,7 +24,7 @@ setcap() {
 """
 
 
-def run(rows):
+def move(rows):
     """Each row is a path's file, owner and mask. Returns the script's exit code, and what each
     path ended up with."""
     folder = Path(tempfile.mkdtemp(dir=".")).resolve()
@@ -34,19 +34,16 @@ def run(rows):
         os.link(folder / file, folder / str(index))
         records.append(Record(bytes(folder / str(index)), 1 if owner is None else 2, owner, mask))
 
-    Path("capabilities.fcap").write_bytes(pack(records))
-    command = [os.environ["PROGRAM"], "--folder", ".", "plan"]
-    Path("script").write_bytes(subprocess.run(command, capture_output=True, check=True).stdout)
-    Path("prelude").write_text(PRELUDE)
-    variables = {"BASH_ENV": "./prelude", "PATH": "missing"}
-    ran = subprocess.run([shutil.which("bash"), "script"], env=variables, capture_output=True)
+    planned = run(records, ["plan"])
+    assert planned.code == 0, planned
+    ran = run_script(planned.output, PRELUDE)
     assert ran.stderr == b"", ran.stderr
     return ran.returncode, [(folder / file).read_text().strip() for file, _, _ in rows]
 
 
 def check_ping():
     """The script fails, and undoes nothing."""
-    got = run([("ping", None, NET_RAW), ("ping", 100, SYS_ADMIN)])
+    got = move([("ping", None, NET_RAW), ("ping", 100, SYS_ADMIN)])
     assert got == (1, ["100 cap_sys_admin=ep"] * 2), got
 
 
@@ -60,7 +57,7 @@ def check_generated_links(rng):
             (rng.choice("abcd"), rng.choice([None, None, 0, 100]), rng.choice([0, *names]))
             for _ in range(rng.randint(1, 6))
         ]
-        code, ended_with = run(rows)
+        code, ended_with = move(rows)
         is_right = all(
             has == f"{owner or 0} {names[mask]}=ep"
             for (_, owner, mask), has in zip(rows, ended_with)
