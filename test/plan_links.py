@@ -24,7 +24,7 @@ setcap() {
 """
 
 
-def move(rows):
+def move(rows, plan_code=0):
     """Each row is a path's file, owner and mask. Returns the script's exit code, and what each
     path ended up with."""
     folder = Path(tempfile.mkdtemp(dir=".")).resolve()
@@ -35,7 +35,7 @@ def move(rows):
         records.append(Record(bytes(folder / str(index)), 1 if owner is None else 2, owner, mask))
 
     planned = run(records, ["plan"])
-    assert planned.code == 0, planned
+    assert planned.code == plan_code, planned
     ran = run_script(planned.output, PRELUDE)
     assert ran.stderr == b"", ran.stderr
     return ran.returncode, [(folder / file).read_text().strip() for file, _, _ in rows]
@@ -45,6 +45,13 @@ def check_ping():
     """The script fails, and undoes nothing."""
     got = move([("ping", None, NET_RAW), ("ping", 100, SYS_ADMIN)])
     assert got == (1, ["100 cap_sys_admin=ep"] * 2), got
+
+
+def check_paths_without_a_command():
+    """README.md warns that nothing notices when an empty or a held path gains another's capabilities."""
+    for mask, plan_code in (0, 0), (1 << 41, 1):
+        got = move([("ping", None, NET_RAW), ("ping", None, mask)], plan_code)
+        assert got == (0, ["0 cap_net_raw=ep"] * 2), got
 
 
 def check_generated_links(rng):
@@ -71,3 +78,4 @@ def check_generated_links(rng):
 
 check_generated_links(random.Random(1))
 check_ping()
+check_paths_without_a_command()
