@@ -26,6 +26,16 @@ SAMPLE = [
     Record(b"/opt/next", 3, 0, NET_RAW),
 ]
 
+# For README.md's examples of renames.
+TWO_BINS = [
+    Record(b"/bin/ping", 1, None, NET_RAW),
+    Record(b"/bin/kill", 1, None, KILL),
+    Record(b"/usr/bin/ping", 1, None, NET_ADMIN | NET_RAW),
+    Record(b"/usr/bin/kill", 1, None, KILL),
+    Record(b"/opt/mail/send", 2, 1000, SETGID),
+    Record(b"/opt/mail/queue", 1, None, 0),
+]
+
 
 def pack_record(record):
     has_owner = record.owner is not None
@@ -72,3 +82,4 @@ if __name__ == "__main__":
     (folder / "capabilities.fcap").write_bytes(pack(SAMPLE))
     (folder / "cut_short.fcap").write_bytes(pack(SAMPLE)[:-1])
     (folder / "empty.fcap").write_bytes(pack([]))
+    (folder / "two_bins.fcap").write_bytes(pack(TWO_BINS))
