@@ -39,10 +39,6 @@ proof fn path_is_held_unless_clean(entry: Entry, table: [Entry], renamer: Rename
   claim if holds_due(path, own) == [] { is_clean_entry(entry, table) }
   claim if table.all(other => is_clean_entry(other, table)) { holds_due(path, own) == [] }
 
-  prove every other: Entry {
-    own.has(other) == (table.has(other) and other.record.path == path)
-  }
-
   prove own.has(entry)
 }
 
